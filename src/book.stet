@@ -1,0 +1,208 @@
+// Reads a field book. README.md describes its lines.
+import ./measures { Degrees, Length, Observation, PointNumber, Position }
+
+pub data Control { number: PointNumber, position: Position, description: Text }
+
+pub data SetupStart { name: Text, station: PointNumber, height: Length?, target: Length? }
+
+pub type Sighted = backsight(PointNumber) | azimuth(Degrees)
+
+// A reference direction: what the crew sighted, and what the horizontal circle read.
+pub data Direction { sighted: Sighted, circle: Degrees }
+
+pub data Shot { number: PointNumber, observation: Observation, description: Text }
+
+// New values for a setup, which is given by its place among the book's setups. What's none stays.
+pub data Correction {
+  setup: Size,
+  station: PointNumber? = none,
+  height: Length? = none,
+  target: Length? = none,
+  direction: Direction? = none,
+}
+
+// A direction or a shot belongs to the latest setup.
+pub type Entry =
+  | control(Control)
+  | setup(SetupStart)
+  | direction(Direction)
+  | shot(Shot)
+  | correction(Correction)
+
+pub data Line { number: Int, entry: Entry }
+
+// A line that can't be understood. Skipping it could leave later shots on the wrong setup, so it
+// spoils the whole book.
+pub data Mistake { line: Int, message: Text }
+
+// The words of one line that haven't been read yet.
+type Words { line: Int, rest: Deque<Str> }
+
+fn Words.mistake(self, take message: Text) -> Mistake { Mistake { line: @line, message } }
+
+fn Words.read<T>(edit self, wanted: Str, parse: fn(Str) -> T?) -> T {
+  word = @rest.pop_front() else fail @mistake("expected {wanted} at the end of the line")
+  parse(word) else fail @mistake("expected {wanted}, but found '{word}'")
+}
+
+fn Words.word(edit self, wanted: Str) -> Text { @read(wanted, word => some(copy word)) }
+
+fn Words.point(edit self) -> PointNumber { @read("a point number", measures.parse_point_number) }
+
+fn Words.length(edit self, name: Str) -> Length {
+  @read("{name} such as 12.345 (under a billion)", measures.parse_length)
+}
+
+fn Words.angle(edit self, name: Str) -> Degrees {
+  @read("{name} from 0-00-00 to 359-59-59.9", measures.parse_angle)
+}
+
+// Reads the next word only if it's `keyword`.
+fn Words.accept(edit self, keyword: Str) -> Bool {
+  if @rest.first() != keyword { return false }
+  _ = @rest.pop_front()
+  true
+}
+
+fn Words.height(edit self) -> Length? {
+  if @accept("height") { @length("an instrument height") } else { none }
+}
+
+fn Words.target(edit self) -> Length? {
+  if @accept("target") { @length("a target height") } else { none }
+}
+
+fn Words.direction(edit self) -> Direction? {
+  sighted: Sighted = if @accept("backsight") {
+    :backsight(@point())
+  } else if @accept("azimuth") {
+    :azimuth(@angle("an azimuth"))
+  } else {
+    return none
+  }
+
+  Direction { sighted, circle: @angle("a circle reading") }
+}
+
+fn Words.control(edit self, description: Str) -> Control {
+  number = @point()
+  north = @length("a northing")
+  east = @length("an easting")
+  elevation = @length("an elevation")
+  Control { number, position: Position { north, east, elevation }, description }
+}
+
+fn Words.setup(edit self) -> SetupStart {
+  name = @word("a setup's name")
+  if not @accept("on") {
+    fail @mistake("expected 'on' and a point number after the setup's name")
+  }
+
+  station = @point()
+  height = @height()
+  SetupStart { name, station, height, target: @target() }
+}
+
+fn Words.shot(edit self, description: Str) -> Shot {
+  number = @point()
+  circle = @angle("a circle reading")
+  zenith = @angle("a zenith angle")
+  slope_distance = @length("a slope distance")
+  if slope_distance <= 0.0 { fail @mistake("a slope distance has to be above zero") }
+  observation = Observation { circle, zenith, slope_distance, target: @target() }
+  Shot { number, observation, description }
+}
+
+fn Words.correction(edit self, setups: Map<Text, Size>) -> Correction {
+  name = @word("a setup's name")
+  setup = setups.get(name) else fail @mistake("no setup named {name} comes before this line")
+  if @rest.is_empty() {
+    fail @mistake("expected on, height, target, backsight or azimuth")
+  }
+
+  station: PointNumber? = if @accept("on") { @point() } else { none }
+  height = @height()
+  target = @target()
+  Correction { setup, station, height, target, direction: @direction() }
+}
+
+fn Words.entry(edit self, description: Str?, setups: Map<Text, Size>) -> Entry {
+  if @accept("control") { return :control(@control(description else "")) }
+  if @accept("shot") { return :shot(@shot(description else "")) }
+  if description is not none {
+    fail @mistake("only a control point or a shot has a description")
+  }
+
+  if @accept("setup") { return :setup(@setup()) }
+  if @accept("correct") { return :correction(@correction(setups)) }
+  :direction(
+    @direction()
+      else fail @mistake("a line begins with control, setup, backsight, azimuth, shot or correct")
+  )
+}
+
+// Returns a line's words and its description, without any comment. A description may have a # in
+// it, as in "#5 rebar".
+fn split_line(line: Int, text: Str) -> (Str, Str?) {
+  (before, some(quoted)) = text.cut('"') else return (text.cut('#').0, none)
+  if before.has('#') { return (before.cut('#').0, none) }
+  (description, some(after)) = quoted.cut('"')
+    else fail Mistake { line, message: "the description has no closing quote" }
+
+  if not after.cut('#').0.is_blank() {
+    fail Mistake { line, message: "only a comment may follow the description" }
+  }
+
+  (before, description)
+}
+
+// The setups that have been read so far, and whether the latest has its direction.
+type Outline { setups: Map<Text, Size> = Map(), has_direction: Bool = false }
+
+fn Outline.add(edit self, line: Line) {
+  if line.entry is :direction(_) | :shot(_) and @setups.is_empty() {
+    fail Mistake { line: line.number, message: "a setup has to come before this line" }
+  }
+
+  match line.entry {
+    :setup(start) => {
+      if @setups.has(start.name) {
+        fail Mistake { line: line.number, message: "there's already a setup named {start.name}" }
+      }
+
+      @setups[start.name] = @setups.size
+      @has_direction = false
+    }
+    :direction(_) => {
+      if @has_direction {
+        message = "this setup already has a reference direction; correct it, or begin a new setup"
+        fail Mistake { line: line.number, message }
+      }
+
+      @has_direction = true
+    }
+    :correction(correction) => {
+      is_latest = correction.setup == @setups.size - 1
+      if is_latest and correction.direction is not none { @has_direction = true }
+    }
+    :control(_) | :shot(_) => {}
+  }
+}
+
+pub fn parse(text: Str) -> List<Line> {
+  var lines = List<Line>(), outline = Outline {}
+  for index, line_text in text.lines() {
+    number = index + 1
+    (fields, description) = split_line(number, line_text)
+    if fields.is_blank() and description is none { continue }
+
+    var words = Words { line: number, rest: Deque() }
+    for word in fields.words() { words.rest.push_back(word) }
+    line = Line { number, entry: words.entry(description, outline.setups) }
+    if words.rest.first() is some(extra) { fail words.mistake("'{extra}' doesn't belong here") }
+    outline.add(line)
+    lines.push(line)
+  }
+
+  lines
+}
