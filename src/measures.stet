@@ -45,3 +45,6 @@ pub fn parse_angle(text: Str) -> Degrees? {
   if degrees >= 360 or minutes >= 60 or seconds >= 60.0 { return none }
   Degrees.of(F64(degrees) + F64(minutes) / 60.0 + seconds / 3600.0)
 }
+
+// Rounding first keeps a tiny negative number from printing as -0.000.
+pub fn format_length(length: F64) -> Text { length.round_to(3).to_fixed(3) }

@@ -19,3 +19,9 @@ test "point numbers are whole and have no sign" {
   expect parse_point_number("007") == 7
   expect parse_point_number(each("", "-1", "+1", "1.0", "7a", "9223372036854775808")) is none
 }
+
+test "lengths print to thousandths, and zero has no sign" {
+  expect format_length(12.3456) == "12.346"
+  expect format_length(-1.5) == "-1.500"
+  expect format_length(each(0.0, -0.0, -0.0004)) == "0.000"
+}
