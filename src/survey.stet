@@ -1,0 +1,174 @@
+// Ties each observation to its own setup, and each setup to the points that it rests on.
+import ./book { Control, Direction, SetupStart, Shot }
+import ./measures { Degrees, Length, PointNumber, Position }
+import ./trigonometry { Aim, Frame, Reduction }
+
+// Where a point's position comes from. `at` is the shot's place among its setup's.
+pub type Source = control(Position) | shot(setup: Size, at: Size)
+
+pub data Point { line: Int, description: Text, source: Source }
+
+// A point that a setup names. It has no source if its number was unknown at that line.
+pub data Mark { number: PointNumber, source: Source? }
+
+pub type Baseline = backsight(Mark) | azimuth(Degrees)
+pub data Reference { baseline: Baseline, circle: Degrees }
+
+// What the book says of a setup.
+pub data Placement { station: Mark, reference: Reference?, height: Length?, target: Length? }
+
+pub data Setup { name: Text, placement: Placement, shots: Reduction }
+
+pub type Refusal = no_direction | number_taken
+
+pub type Survey {
+  pub readonly setups: List<Setup> = [],
+  pub readonly points: Map<PointNumber, Point> = Map(),
+}
+  claim every _, point in @points { is_within(point.source, @setups, @setups.size) }
+
+  // A setup rests only on control points and on the shots of earlier setups.
+  claim every index, setup in @setups { rests_within(setup.placement, @setups, index) }
+
+  // No setup has a shot unless it has a reference direction.
+  claim every setup in @setups {
+    if setup.placement.reference is none { setup.shots.observations.is_empty() }
+  }
+
+  // Nothing is left over or stale. Each setup's shots were reduced with its own heights and
+  // direction, from where its station and its backsight are now.
+  claim every setup in @setups {
+    identical(setup.shots.frame, frame_of(setup.placement, @setups))
+  }
+
+// Whether this is a control point, or a shot from one of the first `count` setups.
+spec fn is_within(source: Source?, setups: [Setup], count: Int) -> Bool {
+  if source is some(:shot(setup, at)) {
+    setup < count and setup < setups.size and at < setups[setup].shots.positions.size
+  } else {
+    true
+  }
+}
+
+spec fn rests_within(placement: Placement, setups: [Setup], count: Int) -> Bool {
+  is_within(placement.station.source, setups, count)
+    and is_within(placement.backsight()?.source, setups, count)
+}
+
+pub fn Placement.backsight(self) -> Mark? {
+  if @reference is some(Reference { baseline: :backsight(mark), .. }) { mark } else { none }
+}
+
+fn position_of(source: Source?, setups: [Setup]) -> Position? {
+  match try source {
+    :control(position) => position
+    :shot(setup, at) => setups[setup].shots.positions[at]
+  }
+}
+
+// Returns none unless the setup has a reference, and the points that it names have positions.
+fn frame_of(placement: Placement, setups: [Setup]) -> Frame? {
+  station = try position_of(placement.station.source, setups)
+  reference = try placement.reference
+  aim: Aim = match reference.baseline {
+    :backsight(mark) => :toward(try position_of(mark.source, setups))
+    :azimuth(azimuth) => :along(azimuth)
+  }
+
+  Frame {
+    station,
+    aim,
+    circle: reference.circle,
+    height: placement.height,
+    target: placement.target,
+  }
+}
+
+// Returns none if the number is unknown, or its shot is held.
+pub fn Survey.position(self, number: PointNumber) -> Position? {
+  position_of(@points.get(number)?.source, @setups)
+}
+
+// Every point that was established is still there, from the same line and in the same place.
+spec fn keeps_points(before: Survey, after: Survey) -> Bool {
+  every number, point in before.points {
+    identical(after.points.get(number), some(point))
+      and identical(after.position(number), before.position(number))
+  }
+}
+
+fn Survey.mark(self, number: PointNumber) -> Mark {
+  Mark { number, source: @points.get(number)?.source }
+}
+
+fn Survey.reference(self, direction: Direction) -> Reference {
+  baseline: Baseline = match direction.sighted {
+    :backsight(number) => :backsight(@mark(number))
+    :azimuth(azimuth) => :azimuth(azimuth)
+  }
+
+  Reference { baseline, circle: direction.circle }
+}
+
+pub fn Survey.add_control(edit self, line: Int, control: Control) {
+  claim fails == (old @points).has(control.number)
+  claim if fails { identical(self, old self) }
+  claim if succeeds { identical(@position(control.number), some(control.position)) }
+  claim keeps_points(old self, self)
+
+  if @points.has(control.number) { fail Refusal.number_taken }
+  source: Source = :control(control.position)
+  @points[control.number] = Point { line, description: control.description, source }
+}
+
+pub fn Survey.begin_setup(edit self, start: SetupStart) {
+  // A new setup has what its own line gives, and nothing of the last one's.
+  claim @setups.size == old @setups.size + 1
+  claim @setups.last() is some(setup)
+    and setup.placement.reference is none
+    and setup.placement.station.number == start.station
+    and identical(setup.placement.height, start.height)
+    and identical(setup.placement.target, start.target)
+
+  claim keeps_points(old self, self)
+
+  station = @mark(start.station)
+  placement = Placement { station, reference: none, height: start.height, target: start.target }
+  @setups.push(Setup { name: start.name, placement, shots: Reduction.new(none, []) })
+}
+
+// Gives the latest setup its reference direction.
+pub fn Survey.orient(edit self, direction: Direction) {
+  require @setups.last() is some(setup) and setup.placement.reference is none
+  claim keeps_points(old self, self)
+
+  latest = @setups.size - 1
+  placement = Placement { ..@setups[latest].placement, reference: @reference(direction) }
+  shots = Reduction.new(frame_of(placement, @setups), [])
+  @setups[latest] = Setup { name: @setups[latest].name, placement, shots }
+}
+
+// Adds a shot to the latest setup.
+pub fn Survey.shoot(edit self, line: Int, shot: Shot) {
+  require not @setups.is_empty()
+  claim if (old @setups)[old @setups.size - 1].placement.reference is none {
+    fails Refusal.no_direction
+  } else if (old @points).has(shot.number) {
+    fails Refusal.number_taken
+  } else {
+    succeeds
+      and @points.get(shot.number)?.source is some(:shot(setup, at))
+      and setup == old @setups.size - 1
+      and identical(@setups[setup].shots.observations[at], shot.observation)
+  }
+
+  claim if fails { identical(self, old self) }
+  claim keeps_points(old self, self)
+
+  latest = @setups.size - 1
+  if @setups[latest].placement.reference is none { fail Refusal.no_direction }
+  if @points.has(shot.number) { fail Refusal.number_taken }
+  source: Source = :shot(latest, @setups[latest].shots.positions.size)
+  @setups[latest].shots.add(shot.observation)
+  @points[shot.number] = Point { line, description: shot.description, source }
+}
