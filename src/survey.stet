@@ -1,5 +1,5 @@
 // Ties each observation to its own setup, and each setup to the points that it rests on.
-import ./book { Control, Direction, SetupStart, Shot }
+import ./book { Control, Correction, Direction, SetupStart, Shot }
 import ./measures { Degrees, Length, PointNumber, Position }
 import ./trigonometry { Aim, Frame, Reduction }
 
@@ -19,7 +19,11 @@ pub data Placement { station: Mark, reference: Reference?, height: Length?, targ
 
 pub data Setup { name: Text, placement: Placement, shots: Reduction }
 
-pub type Refusal = no_direction | number_taken
+pub type Refusal =
+  | no_direction
+  | number_taken
+  | unknown_point(PointNumber)
+  | later_point(PointNumber)  // It was shot from the setup that's being corrected, or after it.
 
 pub type Survey {
   pub readonly setups: List<Setup> = [],
@@ -171,4 +175,136 @@ pub fn Survey.shoot(edit self, line: Int, shot: Shot) {
   source: Source = :shot(latest, @setups[latest].shots.positions.size)
   @setups[latest].shots.add(shot.observation)
   @points[shot.number] = Point { line, description: shot.description, source }
+}
+
+// Whether the setup at `index` is the corrected one, or stands or sights on a point that depends
+// on it.
+spec fn depends(setups: [Setup], index: Int, corrected: Int) -> Bool {
+  decreases max(index, 0)
+
+  if index < 0 or index >= setups.size { return false }
+  placement = setups[index].placement
+  index == corrected
+    or (placement.station.source is some(:shot(parent, _))
+      and parent < index
+      and depends(setups, parent, corrected))
+    or (placement.backsight()?.source is some(:shot(sighted, _))
+      and sighted < index
+      and depends(setups, sighted, corrected))
+}
+
+fn is_flagged(source: Source?, flags: [Bool]) -> Bool {
+  source is some(:shot(setup, _)) and flags[setup]
+}
+
+// Returns, for each setup, whether its shots depend on the given one.
+fn Survey.dependents(self, corrected: Size) -> List<Bool> {
+  claim result.size == @setups.size
+  claim every index, flag in result { flag == depends(@setups, index, corrected) }
+
+  var flags = List<Bool>()
+  for index, setup in @setups {
+    flags.push(
+      index == corrected
+        or is_flagged(setup.placement.station.source, flags)
+        or is_flagged(setup.placement.backsight()?.source, flags)
+    )
+  }
+
+  flags
+}
+
+// Returns the points that a correction of this setup recomputes.
+pub fn Survey.points_depending_on(self, corrected: Size) -> List<PointNumber> {
+  claim every number: PointNumber {
+    result.has(number)
+      == (@points.get(number)?.source is some(:shot(setup, _))
+        and depends(@setups, setup, corrected))
+  }
+
+  flags = @dependents(corrected)
+  var numbers = List<PointNumber>()
+  for number, point in @points {
+    if is_flagged(point.source, flags) { numbers.push(number) }
+  }
+
+  numbers
+}
+
+fn check_usable(mark: Mark, corrected: Size) {
+  source = mark.source else fail Refusal.unknown_point(mark.number)
+  if source is :shot(setup, _) and setup >= corrected { fail Refusal.later_point(mark.number) }
+}
+
+fn Survey.corrected_placement(self, correction: Correction) -> Placement {
+  var placement = @setups[correction.setup].placement
+  if correction.station is some(number) {
+    placement.station = @mark(number)
+    check_usable(placement.station, correction.setup)
+  }
+
+  if correction.direction is some(direction) {
+    placement.reference = @reference(direction)
+    if placement.backsight() is some(mark) { check_usable(mark, correction.setup) }
+  }
+
+  placement.height = correction.height else placement.height
+  placement.target = correction.target else placement.target
+  placement
+}
+
+// Whether the correction names only points that were known before its setup began, or control.
+spec fn is_usable(survey: Survey, correction: Correction) -> Bool {
+  (if correction.station is some(number) { is_earlier(survey, number, correction.setup) })
+    and (if correction.direction?.sighted is some(:backsight(number)) {
+      is_earlier(survey, number, correction.setup)
+    })
+}
+
+spec fn is_earlier(survey: Survey, number: PointNumber, setup: Size) -> Bool {
+  survey.points.get(number) is some(point) and is_within(point.source, survey.setups, setup)
+}
+
+// Changes a setup and carries the change through.
+pub fn Survey.correct(edit self, correction: Correction) {
+  require correction.setup < @setups.size
+  claim succeeds == is_usable(old self, correction)
+  claim if fails { identical(self, old self) }
+
+  // No point or observation is lost, and no other setup's booked values change.
+  claim identical(@points, old @points) and @setups.size == old @setups.size
+  claim every index, setup in @setups {
+    identical(setup.shots.observations, (old @setups)[index].shots.observations)
+      and (index == correction.setup or identical(setup.placement, (old @setups)[index].placement))
+  }
+
+  // What doesn't depend on the setup is untouched. Survey's own claims say that the rest is fresh.
+  claim every index, setup in @setups {
+    depends(old @setups, index, correction.setup) or identical(setup, (old @setups)[index])
+  }
+
+  placement = @corrected_placement(correction)
+  flags = @dependents(correction.setup)
+  @setups[correction.setup].placement = placement
+  spec before = @setups
+
+  // A setup rests only on earlier ones, so they're up to date by its turn.
+  for index, is_dependent in flags {
+    invariant @setups.size == before.size
+    invariant every at, setup in @setups {
+      identical(setup.placement, before[at].placement)
+        and identical(setup.shots.observations, before[at].shots.observations)
+        and (flags[at] or identical(setup, before[at]))
+    }
+
+    invariant every at, setup in @setups {
+      if at < index or not flags[at] {
+        identical(setup.shots.frame, frame_of(setup.placement, @setups))
+      }
+    }
+
+    if not is_dependent { continue }
+    frame = frame_of(@setups[index].placement, @setups)
+    @setups[index].shots = Reduction.new(frame, @setups[index].shots.observations)
+  }
 }

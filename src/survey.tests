@@ -65,3 +65,65 @@ test "a shot is held if its station or backsight is unknown" {
   survey.shoot(7, right_to(3))
   expect survey.points.has(3) and survey.position(3) is none
 }
+
+// After the first setup, one stands on its shot, one only sights it, one has nothing to do with it,
+// and the last stands on the second's shot.
+fn branched() -> Survey {
+  var survey = begun()
+  sighting_2 = Direction { sighted: :backsight(2), circle: 0.0 }
+  for (station, direction, number) in [
+    (2, north, 3),
+    (1, sighting_2, 4),
+    (1, north, 5),
+    (3, north, 6),
+  ] {
+    survey.begin_setup(setup_on(station))
+    survey.orient(direction)
+    survey.shoot(0, right_to(number))
+  }
+
+  survey
+}
+
+test "a correction is carried through stations and backsights, and nowhere else" {
+  var survey = branched()
+  direction = Direction { sighted: :azimuth(90.0), circle: 0.0 }
+  expect survey.points_depending_on(0) == [2, 3, 4, 6]
+  survey.correct(Correction { setup: 0, direction, target: 1.0 })
+
+  expect [2, 3, 4, 5, 6].map(number => shown(survey.position(number))) == [
+    "-100.000 0.000 50.500",
+    "-100.000 100.000 50.000",
+    "0.000 -100.000 49.500",
+    "0.000 100.000 49.500",
+    "-100.000 200.000 49.500",
+  ]
+}
+
+test "a corrected station changes what a setup depends on" {
+  var survey = branched()
+  survey.correct(Correction { setup: 4, station: 5 })
+  expect survey.points_depending_on(1) == [3]
+  expect survey.points_depending_on(3) == [5, 6]
+}
+
+test "a correction places held shots, and may use a later control point" {
+  var survey = begun()
+  survey.begin_setup(setup_on(99))
+  survey.orient(north)
+  survey.shoot(7, right_to(3))
+  survey.add_control(8, control_at(99, 7.0))
+  expect survey.position(3) is none
+  survey.correct(Correction { setup: 1, station: 99 })
+  expect shown(survey.position(3)) == "7.000 100.000 49.500"
+}
+
+test "a correction to an unknown point, or one that could make a loop, changes nothing" {
+  var survey = branched()
+  expect survey.correct(Correction { setup: 1, station: 99 }) fails :unknown_point(99)
+  expect survey.correct(Correction { setup: 1, station: 3 }) fails :later_point(3)
+
+  direction = Direction { sighted: :backsight(6), circle: 0.0 }
+  expect survey.correct(Correction { setup: 1, station: 1, direction }) fails :later_point(6)
+  expect survey == branched()
+}
