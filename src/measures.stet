@@ -48,3 +48,22 @@ pub fn parse_angle(text: Str) -> Degrees? {
 
 // Rounding first keeps a tiny negative number from printing as -0.000.
 pub fn format_length(length: F64) -> Text { length.round_to(3).to_fixed(3) }
+
+// How far one position is from another. `up` is none unless both have an elevation.
+pub data Shift { north: F64, east: F64, up: F64? }
+
+pub fn Shift.between(from: Position, to: Position) -> Shift {
+  up: F64? = if (from.elevation, to.elevation) is (some(low), some(high)) {
+    high - low
+  } else {
+    none
+  }
+
+  Shift { north: to.north - from.north, east: to.east - from.east, up }
+}
+
+// In three dimensions, or on the plan if there's no difference in elevation to be had.
+pub fn Shift.distance(self) -> F64 {
+  level = @north.hypot(@east)
+  if @up is some(rise) { level.hypot(rise) } else { level }
+}

@@ -25,3 +25,11 @@ test "lengths print to thousandths, and zero has no sign" {
   expect format_length(-1.5) == "-1.500"
   expect format_length(each(0.0, -0.0, -0.0004)) == "0.000"
 }
+
+test "a distance counts elevation only if both ends have one" {
+  from = Position { north: 1.0, east: 1.0, elevation: 1.0 }
+  to = Position { north: 4.0, east: -3.0, elevation: 13.0 }
+  expect Shift.between(from, to) == Shift { north: 3.0, east: -4.0, up: 12.0 }
+  expect Shift.between(from, to).distance() == 13.0
+  expect Shift.between(from, Position { ..to, elevation: none }).distance() == 5.0
+}

@@ -17,7 +17,7 @@ pub data Reference { baseline: Baseline, circle: Degrees }
 // What the book says of a setup.
 pub data Placement { station: Mark, reference: Reference?, height: Length?, target: Length? }
 
-pub data Setup { name: Text, placement: Placement, shots: Reduction }
+pub data Setup { name: Text, line: Int, placement: Placement, shots: Reduction }
 
 pub type Refusal =
   | no_direction
@@ -59,6 +59,8 @@ spec fn rests_within(placement: Placement, setups: [Setup], count: Int) -> Bool 
     and is_within(placement.backsight()?.source, setups, count)
 }
 
+pub fn Survey.new() -> Survey { Survey {} }
+
 pub fn Placement.backsight(self) -> Mark? {
   if @reference is some(Reference { baseline: :backsight(mark), .. }) { mark } else { none }
 }
@@ -94,7 +96,7 @@ pub fn Survey.position(self, number: PointNumber) -> Position? {
 }
 
 // Every point that was established is still there, from the same line and in the same place.
-spec fn keeps_points(before: Survey, after: Survey) -> Bool {
+pub spec fn keeps_points(before: Survey, after: Survey) -> Bool {
   every number, point in before.points {
     identical(after.points.get(number), some(point))
       and identical(after.position(number), before.position(number))
@@ -125,7 +127,7 @@ pub fn Survey.add_control(edit self, line: Int, control: Control) {
   @points[control.number] = Point { line, description: control.description, source }
 }
 
-pub fn Survey.begin_setup(edit self, start: SetupStart) {
+pub fn Survey.begin_setup(edit self, line: Int, start: SetupStart) {
   // A new setup has what its own line gives, and nothing of the last one's.
   claim @setups.size == old @setups.size + 1
   claim @setups.last() is some(setup)
@@ -138,7 +140,7 @@ pub fn Survey.begin_setup(edit self, start: SetupStart) {
 
   station = @mark(start.station)
   placement = Placement { station, reference: none, height: start.height, target: start.target }
-  @setups.push(Setup { name: start.name, placement, shots: Reduction.new(none, []) })
+  @setups.push(Setup { name: start.name, line, placement, shots: Reduction.new(none, []) })
 }
 
 // Gives the latest setup its reference direction.
@@ -149,7 +151,7 @@ pub fn Survey.orient(edit self, direction: Direction) {
   latest = @setups.size - 1
   placement = Placement { ..@setups[latest].placement, reference: @reference(direction) }
   shots = Reduction.new(frame_of(placement, @setups), [])
-  @setups[latest] = Setup { name: @setups[latest].name, placement, shots }
+  @setups[latest] = Setup { ..@setups[latest], placement, shots }
 }
 
 // Adds a shot to the latest setup.

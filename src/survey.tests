@@ -25,7 +25,7 @@ fn right_to(number: PointNumber) -> Shot {
 fn begun() -> Survey {
   var survey = Survey {}
   survey.add_control(1, control_at(1, 0.0))
-  survey.begin_setup(setup_on(1))
+  survey.begin_setup(0, setup_on(1))
   survey.orient(north)
   survey.shoot(4, right_to(2))
   survey
@@ -33,7 +33,7 @@ fn begun() -> Survey {
 
 test "a setup stands on an earlier shot, and sights back" {
   var survey = begun()
-  survey.begin_setup(setup_on(2))
+  survey.begin_setup(0, setup_on(2))
   survey.orient(Direction { sighted: :backsight(1), circle: 0.0 })
   survey.shoot(7, right_to(3))
   expect shown(survey.position(2)) == "0.000 100.000 49.500"
@@ -42,7 +42,7 @@ test "a setup stands on an earlier shot, and sights back" {
 
 test "a shot before the direction is refused, even on the same station, and leaves its number free" {
   var survey = begun()
-  survey.begin_setup(setup_on(1))
+  survey.begin_setup(0, setup_on(1))
   expect survey.shoot(6, right_to(3)) fails :no_direction
   survey.orient(north)
   survey.shoot(8, right_to(3))
@@ -60,7 +60,7 @@ test "a number can't be used again, by a shot or a control point" {
 test "a shot is held if its station or backsight is unknown" {
   var survey = begun()
   (station, backsight) = each((99, 1), (2, 99), (2, 2))
-  survey.begin_setup(setup_on(station))
+  survey.begin_setup(0, setup_on(station))
   survey.orient(Direction { sighted: :backsight(backsight), circle: 0.0 })
   survey.shoot(7, right_to(3))
   expect survey.points.has(3) and survey.position(3) is none
@@ -77,7 +77,7 @@ fn branched() -> Survey {
     (1, north, 5),
     (3, north, 6),
   ] {
-    survey.begin_setup(setup_on(station))
+    survey.begin_setup(0, setup_on(station))
     survey.orient(direction)
     survey.shoot(0, right_to(number))
   }
@@ -109,7 +109,7 @@ test "a corrected station changes what a setup depends on" {
 
 test "a correction places held shots, and may use a later control point" {
   var survey = begun()
-  survey.begin_setup(setup_on(99))
+  survey.begin_setup(0, setup_on(99))
   survey.orient(north)
   survey.shoot(7, right_to(3))
   survey.add_control(8, control_at(99, 7.0))

@@ -1,0 +1,100 @@
+// Tells the reader about each line that was refused, each correction and each setup that's held.
+import ./measures { PointNumber, Position, Shift, format_length }
+import ./replay { Corrected, Refused, Replay }
+import ./survey { Mark, Placement, Survey }
+
+// A problem is something that the book still has to put right.
+pub data Notice { line: Int, is_problem: Bool, text: Text }
+
+// As in "points 3, 7-12".
+fn format_points(numbers: [PointNumber]) -> Text {
+  if numbers.is_empty() { return "no points" }
+  var runs = List<(PointNumber, PointNumber)>()
+  for number in numbers.sorted() {
+    if edit runs.last() is some(run) and run.1 == number - 1 {
+      run.1 = number
+    } else {
+      runs.push((number, number))
+    }
+  }
+
+  listed = runs.map(((first, last)) => if first == last { "{first}" } else { "{first}-{last}" })
+  "{if numbers.size == 1 { "point" } else { "points" }} {listed.join(", ")}"
+}
+
+// A reused number is often a check shot, so this says by how much it misses.
+fn describe_reuse(survey: Survey, number: PointNumber, attempt: Position?) -> Text {
+  text = "point {number} is already taken by line {survey.points[number].line}, which stands"
+  (some(established), some(other)) = (survey.position(number), attempt) else return text
+  "{text}; this line puts it {format_length(Shift.between(established, other).distance())} away"
+}
+
+fn describe_refusal(survey: Survey, refused: Refused) -> Text {
+  match (refused.refusal, refused.line.entry) {
+    (:no_direction, :shot(shot)) => {
+      setup = survey.setups[refused.setups_begun - 1]
+      "point {shot.number} was shot before setup {setup.name} had a reference direction"
+    }
+    (:number_taken, :shot(shot)) => {
+      attempt = survey.setups[refused.setups_begun - 1].shots.locate(shot.observation)
+      describe_reuse(survey, shot.number, attempt)
+    }
+    (:number_taken, :control(control)) => describe_reuse(survey, control.number, control.position)
+    (:unknown_point(number), _) => "the correction names point {number}, which isn't known"
+    (:later_point(number), _) =>
+      "the correction names point {number}, which isn't from an earlier setup"
+    (:no_direction | :number_taken, _) => panic("only a point is refused for these reasons")
+  }
+}
+
+fn describe_correction(survey: Survey, corrected: Corrected) -> Text {
+  name = survey.setups[corrected.setup].name
+  text = "corrected: setup {name}, which recomputes {format_points(corrected.recomputed)}"
+  (number, distance) = corrected.furthest else return text
+  "{text}; the largest move is {format_length(distance)}, at point {number}"
+}
+
+fn mark_trouble(survey: Survey, role: Str, mark: Mark) -> Text? {
+  if mark.source is none { return "its {role}, point {mark.number}, wasn't known" }
+  if survey.position(mark.number) is none { return "its {role}, point {mark.number}, is held" }
+  none
+}
+
+fn why_held(survey: Survey, placement: Placement) -> Text {
+  if mark_trouble(survey, "station", placement.station) is some(reason) { return reason }
+  backsight = placement.backsight() else panic("a placed station and an azimuth place any shot")
+  mark_trouble(survey, "backsight", backsight) else "its backsight is on its station"
+}
+
+fn held_notices(survey: Survey) -> List<Notice> {
+  var held = Map<Size, List<PointNumber>>()
+  for number, point in survey.points {
+    if point.source is :shot(setup, _) and survey.position(number) is none {
+      held.get_or_insert(setup, []).push(number)
+    }
+  }
+
+  held.map((index, numbers) => {
+    setup = survey.setups[index]
+    reason = why_held(survey, setup.placement)
+    text = "held: setup {setup.name} can't place {format_points(numbers)}, since {reason}"
+    Notice { line: setup.line, is_problem: true, text }
+  })
+}
+
+// In the order of the book's lines.
+pub fn list(replay: Replay) -> List<Notice> {
+  refusals = replay.refused.map(refused => {
+    text = "refused: {describe_refusal(replay.survey, refused)}"
+    Notice { line: refused.line.number, is_problem: true, text }
+  })
+
+  corrections = replay.corrected.map(corrected => {
+    text = describe_correction(replay.survey, corrected)
+    Notice { line: corrected.line, is_problem: false, text }
+  })
+
+  (refusals + corrections + held_notices(replay.survey)).sorted_by(notice => notice.line)
+}
+
+pub fn Notice.shown(self) -> Text { "line {@line}: {@text}" }

@@ -1,0 +1,81 @@
+import ./book
+import ./helpers { first_setup }
+
+// The lines are numbered from 6.
+fn notices_after(lines: [Str]) -> List<Text> {
+  list(Replay.of(book.parse(first_setup + lines.join("\n")))).map(notice => notice.shown())
+}
+
+expect format_points([]) == "no points"
+expect format_points([0]) == "point 0"
+expect format_points([9, 3, 7, 8, 11, 12]) == "points 3, 7-9, 11-12"
+
+test "a clean book has no notices" { expect notices_after([]).is_empty() }
+
+test "a shot before the direction stays refused after a correction" {
+  expect notices_after([
+    "setup B on 3",
+    "shot 4 0-00-00 90-00-00 10",
+    "correct B backsight 1 0-00-00",
+  ])
+    == [
+      "line 7: refused: point 4 was shot before setup B had a reference direction",
+      "line 8: corrected: setup B, which recomputes no points",
+    ]
+}
+
+test "a reused number says how far it misses" {
+  expect notices_after(["shot 3 90-00-00 90-00-00 100.25", "control 1 1003 1004 50"]) == [
+    "line 6: refused: point 3 is already taken by line 5, which stands; this line puts it 0.250 away",
+    "line 7: refused: point 1 is already taken by line 1, which stands; this line puts it 5.000 away",
+  ]
+}
+
+test "a check shot is measured after all corrections" {
+  expect notices_after(["shot 2 0-00-00 90-00-00 100", "correct A target 1.5"]) == [
+    "line 6: refused: point 2 is already taken by line 2, which stands; this line puts it 0.000 away",
+    "line 7: corrected: setup A, which recomputes point 3; the largest move is 0.500, at point 3",
+  ]
+}
+
+test "a correction names its points and the largest move" {
+  expect notices_after([
+    "setup B on 3",
+    "backsight 1 0-00-00",
+    "shot 4 180-00-00 90-00-00 100",
+    "correct A backsight 2 180-00-00",
+  ])
+    == [
+      "line 9: corrected: setup A, which recomputes points 3-4; the largest move is 400.000, at point 4",
+    ]
+}
+
+test "a correction that's refused says why" {
+  expect notices_after(["correct A on 99", "correct A on 3"]) == [
+    "line 6: refused: the correction names point 99, which isn't known",
+    "line 7: refused: the correction names point 3, which isn't from an earlier setup",
+  ]
+}
+
+test "a held setup says what it lacks" {
+  (station, backsight, reason) = each(
+    (99, 1, "its station, point 99, wasn't known"),
+    (3, 99, "its backsight, point 99, wasn't known"),
+    (3, 3, "its backsight is on its station"),
+  )
+
+  expect notices_after([
+    "setup B on {station}",
+    "backsight {backsight} 0-00-00",
+    "shot 4 0-00-00 90-00-00 10",
+    "setup C on 4",
+    "backsight 1 0-00-00",
+    "shot 5 0-00-00 90-00-00 10",
+    "shot 3 0-00-00 90-00-00 10",
+  ])
+    == [
+      "line 6: held: setup B can't place point 4, since {reason}",
+      "line 9: held: setup C can't place point 5, since its station, point 4, is held",
+      "line 12: refused: point 3 is already taken by line 5, which stands",
+    ]
+}

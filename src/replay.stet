@@ -1,0 +1,54 @@
+// Replays a field book into a survey, and keeps a record of what was refused or corrected.
+import ./book { Correction, Line }
+import ./measures { PointNumber, Shift }
+import ./survey { Refusal, Survey }
+
+// `setups_begun` counts the setups up to this line, so a shot belongs to the last of them.
+pub data Refused { line: Line, setups_begun: Size, refusal: Refusal }
+
+pub data Corrected {
+  line: Int,
+  setup: Size,
+  recomputed: List<PointNumber>,
+  // Of the points that had a position before and after, the one that moved most, and how far.
+  furthest: (PointNumber, F64)?,
+}
+
+pub data Replay { survey: Survey, refused: List<Refused>, corrected: List<Corrected> }
+
+fn Replay.correct(edit self, line: Int, correction: Correction) {
+  recomputed = @survey.points_depending_on(correction.setup)
+  before = recomputed.filter_map(number => (number, try @survey.position(number)))
+  @survey.correct(correction)
+  moves = before.filter_map(((number, position)) => {
+    (number, Shift.between(position, try @survey.position(number)).distance())
+  })
+
+  furthest = moves.max_by(move => move.1)
+  @corrected.push(Corrected { line, setup: correction.setup, recomputed, furthest })
+}
+
+fn Replay.enter(edit self, line: Line) {
+  // Only a correction can move an established point.
+  claim line.entry is :correction(_) or survey.keeps_points(old @survey, @survey)
+
+  match line.entry {
+    :control(control) => @survey.add_control(line.number, control)
+    :setup(start) => @survey.begin_setup(line.number, start)
+    :direction(direction) => @survey.orient(direction)
+    :shot(shot) => @survey.shoot(line.number, shot)
+    :correction(correction) => @correct(line.number, correction)
+  }
+}
+
+// The lines have to come from book.parse, which checks that each one has a setup to belong to.
+pub fn Replay.of(lines: [Line]) -> Replay {
+  var replay = Replay { survey: Survey.new(), refused: [], corrected: [] }
+  for line in lines {
+    replay.enter(line) catch refusal {
+      replay.refused.push(Refused { line, setups_begun: replay.survey.setups.size, refusal })
+    }
+  }
+
+  replay
+}
