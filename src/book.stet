@@ -156,41 +156,22 @@ fn split_line(line: Int, text: Str) -> (Str, Str?) {
   (before, description)
 }
 
-// The setups that have been read so far, and whether the latest has its direction.
-type Outline { setups: Map<Text, Size> = Map(), has_direction: Bool = false }
-
-fn Outline.add(edit self, line: Line) {
-  if line.entry is :direction(_) | :shot(_) and @setups.is_empty() {
+// Notes a new setup's name, or checks that a direction or a shot has a setup to belong to.
+fn track_setups(edit setups: Map<Text, Size>, line: Line) {
+  if line.entry is :direction(_) | :shot(_) and setups.is_empty() {
     fail Mistake { line: line.number, message: "a setup has to come before this line" }
   }
 
-  match line.entry {
-    :setup(start) => {
-      if @setups.has(start.name) {
-        fail Mistake { line: line.number, message: "there's already a setup named {start.name}" }
-      }
-
-      @setups[start.name] = @setups.size
-      @has_direction = false
-    }
-    :direction(_) => {
-      if @has_direction {
-        message = "this setup already has a reference direction; correct it, or begin a new setup"
-        fail Mistake { line: line.number, message }
-      }
-
-      @has_direction = true
-    }
-    :correction(correction) => {
-      is_latest = correction.setup == @setups.size - 1
-      if is_latest and correction.direction is not none { @has_direction = true }
-    }
-    :control(_) | :shot(_) => {}
+  :setup(start) = line.entry else return
+  if setups.has(start.name) {
+    fail Mistake { line: line.number, message: "there's already a setup named {start.name}" }
   }
+
+  setups[start.name] = setups.size
 }
 
 pub fn parse(text: Str) -> List<Line> {
-  var lines = List<Line>(), outline = Outline {}
+  var lines = List<Line>(), setups = Map<Text, Size>()
   for index, line_text in text.lines() {
     number = index + 1
     (fields, description) = split_line(number, line_text)
@@ -198,9 +179,9 @@ pub fn parse(text: Str) -> List<Line> {
 
     var words = Words { line: number, rest: Deque() }
     for word in fields.words() { words.rest.push_back(word) }
-    line = Line { number, entry: words.entry(description, outline.setups) }
+    line = Line { number, entry: words.entry(description, setups) }
     if words.rest.first() is some(extra) { fail words.mistake("'{extra}' doesn't belong here") }
-    outline.add(line)
+    track_setups(edit setups, line)
     lines.push(line)
   }
 

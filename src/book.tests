@@ -69,12 +69,4 @@ test "every line's setup is beyond doubt" {
 
   expect mistake_in("setup A on 1\nsetup A on 2") == "2: there's already a setup named A"
   expect mistake_in("correct A on 2\nsetup A on 1") == "1: no setup named A comes before this line"
-
-  first = each("backsight 2 0-00-00", "correct A azimuth 0-00-00 0-00-00")
-  expect mistake_in("setup A on 1\n{first}\nbacksight 3 0-00-00")
-    == "3: this setup already has a reference direction; correct it, or begin a new setup"
-
-  expect mistake_in(
-    "setup A on 1\nsetup B on 1\ncorrect A backsight 2 0-00-00\nbacksight 3 0-00-00"
-  ) == "none"
 }

@@ -2,7 +2,7 @@
 import cli
 import io
 import system
-import ./book { Line }
+import ./book { Line, Mistake }
 import ./coordinates
 import ./notices
 import ./replay { Replay }
@@ -18,7 +18,7 @@ type Failure = unreadable(Text) | output_lost(Text)
 
 fn read_book(file: cli.File) -> List<Line> {
   text = io.read_text(file.path()) catch e { fail Failure.unreadable("{e}") }
-  book.parse(text) catch e { fail Failure.unreadable("line {e.line}: {e.message}") }
+  book.parse(text)
 }
 
 fn print(text: Str) {
@@ -50,8 +50,9 @@ fn main() -> u8 {
   command = cli.read<Command>("stood") catch e { return cli.report(e) }
   needs_attention = run(command) catch failure {
     return match failure {
-      :unreadable(message) => report_error(2, message)
-      :output_lost(message) => report_error(3, message)
+      Mistake(mistake) => report_error(2, "line {mistake.line}: {mistake.message}")
+      Failure(:unreadable(message)) => report_error(2, message)
+      Failure(:output_lost(message)) => report_error(3, message)
     }
   }
 

@@ -1,5 +1,5 @@
 // Replays a field book into a survey, and keeps a record of what was refused or corrected.
-import ./book { Correction, Line }
+import ./book { Correction, Direction, Line, Mistake }
 import ./measures { PointNumber, Shift }
 import ./survey { Refusal, Survey }
 
@@ -28,6 +28,16 @@ fn Replay.correct(edit self, line: Int, correction: Correction) {
   @corrected.push(Corrected { line, setup: correction.setup, recomputed, furthest })
 }
 
+// Refusing a second direction would leave the shots after it on the first, so it spoils the book.
+fn Replay.orient(edit self, line: Int, direction: Direction) {
+  if @survey.setups.last()?.placement.reference is not none {
+    message = "this setup already has a reference direction; correct it, or begin a new setup"
+    fail Mistake { line, message }
+  }
+
+  @survey.orient(direction)
+}
+
 fn Replay.enter(edit self, line: Line) {
   // Only a correction can move an established point.
   claim line.entry is :correction(_) or survey.keeps_points(old @survey, @survey)
@@ -35,7 +45,7 @@ fn Replay.enter(edit self, line: Line) {
   match line.entry {
     :control(control) => @survey.add_control(line.number, control)
     :setup(start) => @survey.begin_setup(line.number, start)
-    :direction(direction) => @survey.orient(direction)
+    :direction(direction) => @orient(line.number, direction)
     :shot(shot) => @survey.shoot(line.number, shot)
     :correction(correction) => @correct(line.number, correction)
   }
@@ -45,7 +55,7 @@ fn Replay.enter(edit self, line: Line) {
 pub fn Replay.of(lines: [Line]) -> Replay {
   var replay = Replay { survey: Survey.new(), refused: [], corrected: [] }
   for line in lines {
-    replay.enter(line) catch refusal {
+    replay.enter(line) catch Refusal(refusal) {
       replay.refused.push(Refused { line, setups_begun: replay.survey.setups.size, refusal })
     }
   }
