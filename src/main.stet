@@ -1,15 +1,19 @@
+// stood compare BOOK
 // stood points BOOK
 import cli
 import io
 import system
 import ./book { Line, Mistake }
 import ./coordinates
+import ./moves
 import ./notices
 import ./replay { Replay }
+import ./report
 
 // Reduces a field book, with each observation tied to its own setup.
 type Command =
-  | points(book: cli.File)  // print the coordinates as CSV
+  | compare(book: cli.File)  // list the points that the old module put elsewhere, and why
+  | points(book: cli.File)   // print the coordinates as CSV
 
 Command is cli.Cli
 
@@ -27,7 +31,14 @@ fn print(text: Str) {
   }
 }
 
-// Returns whether the book needs attention.
+fn compare(lines: [Line]) -> Bool {
+  replay = Replay.of(lines)
+  noticed = notices.list(replay)
+  comparison = moves.compare(lines, replay)
+  print(report.format(comparison, noticed))
+  not comparison.moves.is_empty() or noticed.any(notice => notice.is_problem)
+}
+
 fn points(lines: [Line]) -> Bool {
   replay = Replay.of(lines)
   noticed = notices.list(replay)
@@ -36,8 +47,10 @@ fn points(lines: [Line]) -> Bool {
   noticed.any(notice => notice.is_problem)
 }
 
+// Returns whether the book needs attention.
 fn run(command: Command) -> Bool {
   match command {
+    :compare(file) => compare(read_book(file))
     :points(file) => points(read_book(file))
   }
 }

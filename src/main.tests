@@ -58,3 +58,26 @@ test "a book that can't be read gives no output" with scenarios {
     expect run_command("--help").stdout.contains("usage")
   })
 }
+
+test "a clean book agrees with the old module" with scenarios {
+  (text, count) = each((first_setup, 3), ("", 0))
+  with_book(text, () => {
+    expect run_command("compare book")
+      == CommandResult { stdout: "Points that differ from the old module's: 0 of {count}\n" }
+  })
+}
+
+test "a refusal needs attention even if nothing moves" with scenarios {
+  with_book(first_setup + "control 1 1000 1000 50\n", () => {
+    expect run_command("compare book").exit_code == 1
+  })
+}
+
+test "a book can't write control characters to the terminal" with scenarios {
+  text =
+    first_setup + "setup \x1b on 1\nshot 4 0-00-00 90-00-00 5 \"\x1b\"\ncontrol 5 0 0 0 \"\x1b\""
+  with_book(text, () => {
+    ran = run_command(each("compare book", "points book"))
+    expect ran.exit_code == 1 and not (ran.stdout + ran.stderr).has('\x1b')
+  })
+}

@@ -1,0 +1,42 @@
+// Words the comparison for a surveyor.
+import printf
+import ./measures { Position, Shift, format_length }
+import ./moves { Comparison, Move }
+import ./notices { Notice }
+
+fn signed(length: F64) -> Text {
+  text = format_length(length)
+  if text.starts_with("-") { text } else { "+{text}" }
+}
+
+fn format_shift(shift: Shift) -> Text {
+  up = shift.up.map(rise => ", up {signed(rise)}") else ""
+  "{format_length(shift.distance())} (north {signed(shift.north)}, east {signed(shift.east)}{up})"
+}
+
+fn format_plan(position: Position) -> Text {
+  "north {format_length(position.north)}, east {format_length(position.east)}"
+}
+
+fn describe_move(move: Move) -> Text {
+  label = if move.description.is_empty() { "" } else { " \"{move.description}\"" }
+  change = match move.change {
+    :moved(shift) => "moves {format_shift(shift)}"
+    :lost_elevation(shift) => "has no elevation, and on the plan moves {format_shift(shift)}"
+    :held => "is held; the old module put it at {format_plan(move.was)}"
+    :refused => "is refused; the old module put it at {format_plan(move.was)}"
+  }
+
+  "point {move.number}{label} {change}"
+}
+
+pub fn format(comparison: Comparison, notices: [Notice]) -> Text {
+  var lines = notices.map(notice => notice.shown())
+  if not notices.is_empty() { lines.push("") }
+  for move in comparison.moves { lines.push(describe_move(move)) }
+  if not comparison.moves.is_empty() { lines.push("") }
+  lines.push(
+    "Points that differ from the old module's: {comparison.moves.size} of {comparison.point_count}"
+  )
+  lines.map(line => printf.replace_control_chars(line) + "\n").join("")
+}
