@@ -34,8 +34,8 @@ fn print(text: Str) {
 fn compare(lines: [Line]) -> Bool {
   replay = Replay.of(lines)
   noticed = notices.list(replay)
-  comparison = moves.compare(lines, replay)
-  print(report.format(comparison, noticed))
+  comparison = moves.compare(lines, replay.survey)
+  print(report.format(replay.survey, comparison, noticed))
   not comparison.moves.is_empty() or noticed.any(notice => notice.is_problem)
 }
 

@@ -1,8 +1,9 @@
 // Finds the points that the old module put somewhere else.
 import ./book { Line }
+import ./faults { Cause, Gap }
 import ./measures { PointNumber, Position, Shift }
-import ./old_module { OldModule }
-import ./replay { Replay }
+import ./survey { Survey }
+import ./tracing
 
 // A shorter move would print as 0.000.
 const smallest_move = 0.0005
@@ -10,13 +11,16 @@ const smallest_move = 0.0005
 // A shift is from the old module's position to the survey's.
 pub type Change = moved(Shift) | lost_elevation(Shift) | held | refused
 
-pub data Move { number: PointNumber, description: Text, was: Position, change: Change }
+pub data Move {
+  number: PointNumber,
+  description: Text,
+  was: Position,
+  change: Change,
+  causes: List<Cause>,
+}
 
 // `moves` is in the order of the points' numbers.
 pub data Comparison { point_count: Size, moves: List<Move> }
-
-// A point as the old module last stored it.
-data OldPoint { position: Position, description: Text }
 
 fn change_between(was: Position, now: Position?) -> Change? {
   some(position) = now else return :held
@@ -25,32 +29,17 @@ fn change_between(was: Position, now: Position?) -> Change? {
   if shift.distance() >= smallest_move { :moved(shift) } else { none }
 }
 
-fn old_points(lines: [Line]) -> Map<PointNumber, OldPoint> {
-  var points = Map<PointNumber, OldPoint>()
-  for index, step in OldModule.replay(lines.map(line => line.entry)) {
-    position = step.stored else continue
-    (number, description) = match lines[index].entry {
-      :control(control) => (control.number, control.description)
-      :shot(shot) => (shot.number, shot.description)
-      else => panic("only a control point or a shot is stored")
-    }
-
-    points[number] = OldPoint { position, description }
-  }
-
-  points
-}
-
 // The old module stores every number in the book, so its points include all of the survey's.
-pub fn compare(lines: [Line], replay: Replay) -> Comparison {
-  points = old_points(lines)
+pub fn compare(lines: [Line], survey: Survey) -> Comparison {
+  points = tracing.old_points(lines, survey)
   moves = points.filter_map((number, old_point) => {
-    was = old_point.position
-    point = replay.survey.points.get(number)
-      else return Move { number, description: old_point.description, was, change: :refused }
+    (was, now) = (old_point.position, survey.position(number))
+    change: Change = if survey.points.has(number) { try change_between(was, now) } else { :refused }
+    description = survey.points.get(number)?.description else old_point.description
 
-    change = try change_between(was, replay.survey.position(number))
-    Move { number, description: point.description, was, change }
+    // At least half of any move is on the plan or in elevation, so this leaves it a cause.
+    causes = Gap.between(was, now, tolerance: smallest_move / 2.0).filter(old_point.causes)
+    Move { number, description, was, change, causes }
   })
 
   Comparison { point_count: points.size, moves: moves.sorted_by(move => move.number) }

@@ -1,8 +1,10 @@
 // Words the comparison for a surveyor.
 import printf
+import ./faults { Cause }
 import ./measures { Position, Shift, format_length }
 import ./moves { Comparison, Move }
 import ./notices { Notice }
+import ./survey { Survey }
 
 fn signed(length: F64) -> Text {
   text = format_length(length)
@@ -30,10 +32,30 @@ fn describe_move(move: Move) -> Text {
   "point {move.number}{label} {change}"
 }
 
-pub fn format(comparison: Comparison, notices: [Notice]) -> Text {
+pub fn describe_cause(survey: Survey, cause: Cause) -> Text {
+  fault = match cause.fault {
+    :leftover(part, setup, from) => {
+      origin =
+        from.map(line => "the one from line {line}") else "the zero that the module starts with"
+      "leftover {part.words}: setup {survey.setups[setup].name} used {origin}"
+    }
+    :corrected(part, setup) => {
+      "corrected {part.words}: setup {survey.setups[setup].name} used the one first booked"
+    }
+    :reused(number, line) => "reused number: line {line} overwrote point {number}"
+  }
+
+  if cause.through is some(number) { "{fault}, carried through point {number}" } else { fault }
+}
+
+pub fn format(survey: Survey, comparison: Comparison, notices: [Notice]) -> Text {
   var lines = notices.map(notice => notice.shown())
   if not notices.is_empty() { lines.push("") }
-  for move in comparison.moves { lines.push(describe_move(move)) }
+  for move in comparison.moves {
+    lines.push(describe_move(move))
+    for cause in move.causes { lines.push("  {describe_cause(survey, cause)}") }
+  }
+
   if not comparison.moves.is_empty() { lines.push("") }
   lines.push(
     "Points that differ from the old module's: {comparison.moves.size} of {comparison.point_count}"

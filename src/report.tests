@@ -6,7 +6,7 @@ import ./replay { Replay }
 // Returns the report's line for each point. The book's lines are numbered from 6.
 fn moves_after(more: [Str]) -> List<Text> {
   lines = book.parse(first_setup + more.join("\n"))
-  moves.compare(lines, Replay.of(lines)).moves.map(describe_move)
+  moves.compare(lines, Replay.of(lines).survey).moves.map(describe_move)
 }
 
 test "a leftover that happens to be right moves nothing" {

@@ -1,5 +1,5 @@
 // Ties each observation to its own setup, and each setup to the points that it rests on.
-import ./book { Control, Correction, Direction, SetupStart, Shot }
+import ./book { Control, Correction, Direction, SetupStart, Shot, Sighted }
 import ./measures { Degrees, Length, PointNumber, Position }
 import ./trigonometry { Aim, Frame, Reduction }
 
@@ -65,7 +65,18 @@ pub fn Placement.backsight(self) -> Mark? {
   if @reference is some(Reference { baseline: :backsight(mark), .. }) { mark } else { none }
 }
 
-fn position_of(source: Source?, setups: [Setup]) -> Position? {
+// The reference as a book would give it.
+pub fn Placement.direction(self) -> Direction? {
+  reference = try @reference
+  sighted: Sighted = match reference.baseline {
+    :backsight(mark) => :backsight(mark.number)
+    :azimuth(azimuth) => :azimuth(azimuth)
+  }
+
+  Direction { sighted, circle: reference.circle }
+}
+
+fn source_position(source: Source?, setups: [Setup]) -> Position? {
   match try source {
     :control(position) => position
     :shot(setup, at) => setups[setup].shots.positions[at]
@@ -74,10 +85,10 @@ fn position_of(source: Source?, setups: [Setup]) -> Position? {
 
 // Returns none unless the setup has a reference, and the points that it names have positions.
 fn frame_of(placement: Placement, setups: [Setup]) -> Frame? {
-  station = try position_of(placement.station.source, setups)
+  station = try source_position(placement.station.source, setups)
   reference = try placement.reference
   aim: Aim = match reference.baseline {
-    :backsight(mark) => :toward(try position_of(mark.source, setups))
+    :backsight(mark) => :toward(try source_position(mark.source, setups))
     :azimuth(azimuth) => :along(azimuth)
   }
 
@@ -92,8 +103,10 @@ fn frame_of(placement: Placement, setups: [Setup]) -> Frame? {
 
 // Returns none if the number is unknown, or its shot is held.
 pub fn Survey.position(self, number: PointNumber) -> Position? {
-  position_of(@points.get(number)?.source, @setups)
+  source_position(@points.get(number)?.source, @setups)
 }
+
+pub fn Survey.position_of(self, mark: Mark) -> Position? { source_position(mark.source, @setups) }
 
 // Every point that was established is still there, from the same line and in the same place.
 pub spec fn keeps_points(before: Survey, after: Survey) -> Bool {

@@ -1,0 +1,129 @@
+// Follows the old module through a book, and works out why each of its points isn't the survey's.
+// Each of its globals is compared with the survey's setup as that stands after all corrections.
+import ./book { Direction, Line, SetupStart, Shot }
+import ./faults { Cause, Gap, Part }
+import ./measures { Length, PointNumber, Position }
+import ./old_module { OldModule, Step }
+import ./survey { Mark, Setup, Survey }
+
+// A point as the old module last stored it. The nearest causes come first.
+pub data OldPoint { position: Position, description: Text, causes: List<Cause> }
+
+type Trace {
+  points: Map<PointNumber, OldPoint> = Map(),
+  // The line that last set each of the old module's globals.
+  set_on: Map<Part, Int> = Map(),
+  // The latest setup, and why the old module's station and direction aren't that setup's.
+  setup: Size = 0,
+  station_causes: List<Cause> = [],
+  direction_causes: List<Cause> = [],
+}
+
+fn Trace.leftover(self, part: Part) -> Cause {
+  Cause { fault: :leftover(part, @setup, @set_on.get(part)) }
+}
+
+fn Trace.corrected(self, part: Part) -> Cause { Cause { fault: :corrected(part, @setup) } }
+
+// The causes that a station or a backsight passes on. A backsight's elevation is never used.
+fn Trace.inherited(self, survey: Survey, mark: Mark, uses_elevation: Bool) -> List<Cause> {
+  point = @points.get(mark.number) else panic("the old module used this point")
+  gap = Gap.between(point.position, survey.position_of(mark))
+  used = Gap { ..gap, in_elevation: gap.in_elevation and uses_elevation }
+  faults.passed_through(mark.number, used.filter(point.causes))
+}
+
+fn Trace.begin_setup(edit self, survey: Survey, line: Int, start: SetupStart, step: Step) {
+  station = survey.setups[@setup].placement.station
+  @station_causes = if survey.position_of(station) == step.station {
+    []
+  } else if step.was_ignored {
+    [@leftover(:station)]
+  } else if station.number != start.station {
+    [@corrected(:station)]
+  } else {
+    @inherited(survey, station, uses_elevation: true)
+  }
+
+  @direction_causes = [@leftover(:direction)]
+  if not step.was_ignored { @set_on[:station] = line }
+  if start.height is not none { @set_on[:height] = line }
+  if start.target is not none { @set_on[:target] = line }
+}
+
+fn Trace.orient(edit self, survey: Survey, line: Int, booked: Direction) {
+  placement = survey.setups[@setup].placement
+  @set_on[:direction] = line
+  @direction_causes = if placement.direction() == booked { [] } else { [@corrected(:direction)] }
+  if placement.backsight() is some(mark) and booked.sighted == :backsight(mark.number) {
+    @direction_causes.append(@inherited(survey, mark, uses_elevation: false))
+  }
+}
+
+fn Trace.height_causes(
+  self,
+  setup: Setup,
+  part: Part,
+  used: Length,
+  right: Length?,
+) -> List<Cause> {
+  if right == used { return [] }
+  [if @set_on.get(part) == setup.line { @corrected(part) } else { @leftover(part) }]
+}
+
+fn Trace.shot_causes(self, setup: Setup, shot: Shot, step: Step) -> List<Cause> {
+  target = shot.observation.target else setup.placement.target
+  causes = @station_causes
+    + @direction_causes
+    + @height_causes(setup, :height, step.height, setup.placement.height)
+    + @height_causes(setup, :target, step.target, target)
+
+  faults.without_repeats(causes.sorted_by(cause => cause.through is not none))
+}
+
+fn Trace.store(edit self, survey: Survey, line: Int, number: PointNumber, take point: OldPoint) {
+  var stored = point
+  if survey.points.get(number) is some(established) and established.line < line {
+    stored.causes.insert(0, Cause { fault: :reused(number, line) })
+  }
+
+  @points[number] = stored
+}
+
+// Returns every point that the old module has at the end of the book.
+pub fn old_points(lines: [Line], survey: Survey) -> Map<PointNumber, OldPoint> {
+  var trace = Trace {}, setups_begun = 0
+  for index, step in OldModule.replay(lines.map(line => line.entry)) {
+    line = lines[index].number
+    match lines[index].entry {
+      :control(control) => {
+        point = OldPoint {
+          position: control.position,
+          description: control.description,
+          causes: [],
+        }
+
+        trace.store(survey, line, control.number, point)
+      }
+      :setup(start) => {
+        trace.setup = setups_begun
+        setups_begun += 1
+        trace.begin_setup(survey, line, start, step)
+      }
+      :direction(booked) => if not step.was_ignored { trace.orient(survey, line, booked) }
+      :shot(shot) => {
+        if shot.observation.target is not none { trace.set_on[:target] = line }
+        position = step.stored else panic("the old module stores every shot")
+        causes = trace.shot_causes(survey.setups[trace.setup], shot, step)
+        trace.store(survey, line, shot.number, OldPoint {
+          position,
+          description: shot.description,
+          causes,
+        })
+      }
+      :correction(_) => {}
+    }
+  }
+
+  trace.points
+}

@@ -1,0 +1,96 @@
+import ./helpers { controls, first_setup }
+import ./moves
+import ./replay { Replay }
+import ./report
+
+// Returns each listed point's causes, after its number.
+fn causes_in(text: Str) -> List<Text> {
+  lines = book.parse(text)
+  reduced = Replay.of(lines).survey
+  moves.compare(lines, reduced).moves.flat_map(move => {
+    move.causes.map(cause => "{move.number} {report.describe_cause(reduced, cause)}")
+  })
+}
+
+// The lines are numbered from 6.
+fn causes_after(more: [Text]) -> List<Text> { causes_in(first_setup + more.join("\n")) }
+
+fn setup_line(name: Str, station: Int) -> Text { "setup {name} on {station} height 1.5 target 2" }
+fn sight(number: Int) -> Text { "backsight {number} 0-00-00" }
+fn shoot(number: Int) -> Text { "shot {number} 30-00-00 90-00-00 10" }
+
+test "a leftover station" {
+  expect causes_after([setup_line("B", 99), sight(2), shoot(4), each("", "correct B on 3")])
+    == ["4 leftover station: setup B used the one from line 3"]
+}
+
+test "a leftover direction" {
+  backsight = each("", sight(99), sight(3), "correct B backsight 1 0-00-00")
+  expect causes_after([setup_line("B", 3), backsight, shoot(4)])
+    == ["4 leftover direction: setup B used the one from line 4"]
+}
+
+test "leftover heights" {
+  expect causes_after(["setup B on 3", sight(1), shoot(4)]) == [
+    "4 leftover instrument height: setup B used the one from line 3",
+    "4 leftover target height: setup B used the one from line 3",
+  ]
+
+  expect causes_after([shoot(4) + " target 3", shoot(5)])
+    == ["5 leftover target height: setup A used the one from line 6"]
+
+  expect causes_in(controls + "setup A on 1 target 2\n{sight(2)}\n{shoot(3)}")
+    == ["3 leftover instrument height: setup A used the zero that the module starts with"]
+}
+
+test "each kind of correction" {
+  (change, part) = each(
+    ("on 9", "station"),
+    ("backsight 2 1-00-00", "direction"),
+    ("azimuth 1-00-00 0-00-00", "direction"),
+    ("height 1", "instrument height"),
+    ("target 1", "target height"),
+  )
+
+  expect causes_after(["control 9 0 0 0", "correct A {change}"])
+    == ["3 corrected {part}: setup A used the one first booked"]
+}
+
+test "an overwritten backsight is blamed for the shots that it turns" {
+  expect causes_after([shoot(2), setup_line("B", 3), sight(2), shoot(4)]) == [
+    "2 reused number: line 6 overwrote point 2",
+    "4 reused number: line 6 overwrote point 2, carried through point 2",
+  ]
+}
+
+test "a height is carried through a station, but not through a backsight" {
+  on_3 = [setup_line("B", 3), sight(1), shoot(4)]
+  sighting_3 = [setup_line("C", 1), sight(3), shoot(5)]
+  expect causes_after(on_3[..] + sighting_3 + ["correct A height 1", "correct C target 1"]) == [
+    "3 corrected instrument height: setup A used the one first booked",
+    "4 corrected instrument height: setup A used the one first booked, carried through point 3",
+    "5 corrected target height: setup C used the one first booked",
+  ]
+}
+
+test "a correction that comes to the same direction isn't blamed" {
+  expect causes_after(["correct A height 1 azimuth 10-00-00 10-00-00"])
+    == ["3 corrected instrument height: setup A used the one first booked"]
+}
+
+test "a point passes on only its nearest fault of a kind" {
+  traverse = [
+    "setup B on 3 target 2",
+    sight(1),
+    shoot(4),
+    "setup C on 4 target 2",
+    sight(3),
+    shoot(5),
+  ]
+  expect causes_after(traverse[..] + [setup_line("D", 5), sight(4), shoot(6)]) == [
+    "4 leftover instrument height: setup B used the one from line 3",
+    "5 leftover instrument height: setup C used the one from line 3",
+    "5 leftover instrument height: setup B used the one from line 3, carried through point 4",
+    "6 leftover instrument height: setup C used the one from line 3, carried through point 5",
+  ]
+}
