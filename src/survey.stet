@@ -85,6 +85,21 @@ fn source_position(source: Source?, setups: [Setup]) -> Position? {
 
 // Returns none unless the setup has a reference, and the points that it names have positions.
 fn frame_of(placement: Placement, setups: [Setup]) -> Frame? {
+  claim if placement.reference is none { result is none }
+  claim if result is some(frame) {
+    identical(some(frame.station), source_position(placement.station.source, setups))
+      and identical(frame.height, placement.height)
+      and identical(frame.target, placement.target)
+      and placement.reference is some(reference)
+      and identical(frame.circle, reference.circle)
+      and match (reference.baseline, frame.aim) {
+        (:backsight(mark), :toward(sighted)) =>
+          identical(some(sighted), source_position(mark.source, setups))
+        (:azimuth(booked), :along(azimuth)) => identical(booked, azimuth)
+        else => false
+      }
+  }
+
   station = try source_position(placement.station.source, setups)
   reference = try placement.reference
   aim: Aim = match reference.baseline {
@@ -280,11 +295,27 @@ spec fn is_earlier(survey: Survey, number: PointNumber, setup: Size) -> Bool {
   survey.points.get(number) is some(point) and is_within(point.source, survey.setups, setup)
 }
 
+// Whether `after` has the correction's values, and otherwise those of `before`.
+spec fn is_amended(before: Placement, after: Placement, correction: Correction) -> Bool {
+  after.station.number == (correction.station else before.station.number)
+    and identical(after.height, correction.height else before.height)
+    and identical(after.target, correction.target else before.target)
+    and identical(after.direction(), correction.direction else before.direction())
+}
+
 // Changes a setup and carries the change through.
 pub fn Survey.correct(edit self, correction: Correction) {
   require correction.setup < @setups.size
   claim succeeds == is_usable(old self, correction)
   claim if fails { identical(self, old self) }
+
+  claim if succeeds {
+    is_amended(
+      (old @setups)[correction.setup].placement,
+      @setups[correction.setup].placement,
+      correction,
+    )
+  }
 
   // No point or observation is lost, and no other setup's booked values change.
   claim identical(@points, old @points) and @setups.size == old @setups.size
