@@ -174,6 +174,12 @@ pub fn parse(text: Str) -> List<Line> {
   var lines = List<Line>(), setups = Map<Text, Size>()
   for index, line_text in text.lines() {
     number = index + 1
+
+    // Otherwise a comment at the top of such a file would hide all of it.
+    if line_text.trim_end().has('\r') {
+      fail Mistake { line: number, message: "lines have to end with LF or CR LF, and not CR alone" }
+    }
+
     (fields, description) = split_line(number, line_text)
     if fields.is_blank() and description is none { continue }
 

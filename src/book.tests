@@ -70,3 +70,8 @@ test "every line's setup is beyond doubt" {
   expect mistake_in("setup A on 1\nsetup A on 2") == "2: there's already a setup named A"
   expect mistake_in("correct A on 2\nsetup A on 1") == "1: no setup named A comes before this line"
 }
+
+test "a book with bare carriage returns isn't read as one comment" {
+  expect mistake_in("# Lot 1\rcontrol 1 0 0 0\r")
+    == "1: lines have to end with LF or CR LF, and not CR alone"
+}
