@@ -7,7 +7,10 @@ const header = "point,north,east,elevation,description\n"
 const first_rows =
   "1,1000.000,1000.000,50.000,\n2,1100.000,1000.000,50.000,\n3,1000.000,1100.000,49.500,\n"
 
-fn with_book(text: Str, scene: fn()) {
+const example: [u8] = embed "../examples/lot-14.book"
+const example_report: [u8] = embed "../examples/lot-14.report"
+
+fn with_book(text: [u8], scene: fn()) {
   scenarios.run(main, autostart: false, () => {
     write_file("book", text)
     scene()
@@ -79,5 +82,27 @@ test "a book can't write control characters to the terminal" with scenarios {
   with_book(text, () => {
     ran = run_command(each("compare book", "points book"))
     expect ran.exit_code == 1 and not (ran.stdout + ran.stderr).has('\x1b')
+  })
+}
+
+test "the example's report" with scenarios {
+  with_book(example, () => {
+    expect run_command("compare book")
+      == CommandResult { exit_code: 1, stdout: example_report.utf8_lossy() }
+  })
+}
+
+// Changes one byte of the example, or cuts it off there.
+test "a damaged book gives a report or one message" (position: u16, new_byte: u8?) with scenarios {
+  var damaged = copy example
+  index = Int(position) % damaged.size
+  if new_byte is some(byte) { damaged[index] = byte } else { damaged.truncate(index) }
+  with_book(damaged, () => {
+    ran = run_command("compare book")
+    if ran.exit_code == 2 {
+      expect ran.stdout == "" and ran.stderr.lines().size == 1
+    } else {
+      expect ran.exit_code <= 1 and ran.stderr == "" and ran.stdout.contains("Points that differ")
+    }
   })
 }

@@ -33,3 +33,12 @@ expect_text err 'no such file or folder'
 
 expect_exit 0 "$PROGRAM" --help
 expect_text out usage
+
+expect_exit 0 "$PROGRAM" compare book
+echo 'correct A target 1.75' >> book
+expect_exit 1 "$PROGRAM" compare book
+expect_text out 'point 2 "iron pin" moves 0.250 (north +0.000, east +0.000, up +0.250)'
+
+if [ -w /dev/full ]; then
+  expect_exit 3 sh -c '"$PROGRAM" compare book > /dev/full'
+fi
