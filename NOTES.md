@@ -13,3 +13,16 @@
 4. No point is computed from a leftover station, height or direction. It comes from its own setup, as that setup now stands.
 5. Every point that the old module put somewhere else is listed, with the distance and the cause, and no other point is.
 6. Where a book has no leftover, correction or reused number, the coordinates are the old module's.
+
+## Other rules
+- A point depends on its own setup, and on all that the setup's station and backsight depend on. That's so whichever value is corrected, so a recomputed point may not move.
+- A number belongs to the first control point or shot that's accepted for it, even while that shot is held. A refused shot leaves its number free.
+- A station or a backsight has to be known at the line that names it. If it's entered later as a control point, a `correct` line ties the setup to it.
+- A backsight within 0.0005 of the station, on the plan, gives no direction, so its shots are held.
+- A point is listed if it moves by 0.0005 or more, or has no position or no elevation. A distance is in three dimensions if both ends have an elevation, and otherwise on the plan.
+- The miss of a reused number is measured after all of the book's corrections.
+- A point's causes are its own setup's, and then the nearest of each kind that came through its station and through its backsight. Each is the old module's fault at the shot that it stored last.
+- A line that can't be understood stops the run with no report, since later shots could end up on the wrong setup. So do a repeated setup name, a correction of a setup that hasn't begun, a second direction in one setup, and a shot or a direction before any setup.
+- A book is UTF-8, with LF or CR LF line ends. Clauses come in the order that README.md shows.
+- A length is under a billion, so that a double still holds its thousandths, and a slope distance is above zero. A zenith angle above 180 degrees is a face-right reading.
+- `points` lists points by number, leaves out those that are held, and leaves an unknown elevation empty.
