@@ -34,6 +34,12 @@ pub type Survey {
   // A setup rests only on control points and on the shots of earlier setups.
   claim every index, setup in @setups { rests_within(setup.placement, @setups, index) }
 
+  // A station or a backsight is the point that has its number, and never some other one.
+  claim every setup in @setups {
+    is_tied(setup.placement.station, @points)
+      and (if setup.placement.backsight() is some(mark) { is_tied(mark, @points) })
+  }
+
   // No setup has a shot unless it has a reference direction.
   claim every setup in @setups {
     if setup.placement.reference is none { setup.shots.observations.is_empty() }
@@ -57,6 +63,31 @@ spec fn is_within(source: Source?, setups: [Setup], count: Int) -> Bool {
 spec fn rests_within(placement: Placement, setups: [Setup], count: Int) -> Bool {
   is_within(placement.station.source, setups, count)
     and is_within(placement.backsight()?.source, setups, count)
+}
+
+// Whether the mark stands for the point with its number, or else for nothing.
+spec fn is_tied(mark: Mark, points: Map<PointNumber, Point>) -> Bool {
+  mark.source is none or is_current(mark, points)
+}
+
+// The same, but it only stands for nothing if there's no such point.
+spec fn is_current(mark: Mark, points: Map<PointNumber, Point>) -> Bool {
+  identical(mark.source, points.get(mark.number)?.source)
+}
+
+// Whether the reference is just what the book gives.
+spec fn is_booked(
+  reference: Reference?,
+  direction: Direction,
+  points: Map<PointNumber, Point>,
+) -> Bool {
+  reference is some(Reference { baseline, circle })
+    and identical(circle, direction.circle)
+    and match (baseline, direction.sighted) {
+      (:backsight(mark), :backsight(number)) => mark.number == number and is_current(mark, points)
+      (:azimuth(azimuth), :azimuth(booked)) => identical(azimuth, booked)
+      else => false
+    }
 }
 
 pub fn Survey.new() -> Survey { Survey {} }
@@ -161,6 +192,7 @@ pub fn Survey.begin_setup(edit self, line: Int, start: SetupStart) {
   claim @setups.last() is some(setup)
     and setup.placement.reference is none
     and setup.placement.station.number == start.station
+    and is_current(setup.placement.station, @points)
     and identical(setup.placement.height, start.height)
     and identical(setup.placement.target, start.target)
 
@@ -296,11 +328,28 @@ spec fn is_earlier(survey: Survey, number: PointNumber, setup: Size) -> Bool {
 }
 
 // Whether `after` has the correction's values, and otherwise those of `before`.
-spec fn is_amended(before: Placement, after: Placement, correction: Correction) -> Bool {
-  after.station.number == (correction.station else before.station.number)
+spec fn is_amended(
+  before: Placement,
+  after: Placement,
+  correction: Correction,
+  points: Map<PointNumber, Point>,
+) -> Bool {
+  has_station = if correction.station is some(number) {
+    after.station.number == number and is_current(after.station, points)
+  } else {
+    identical(after.station, before.station)
+  }
+
+  has_reference = if correction.direction is some(direction) {
+    is_booked(after.reference, direction, points)
+  } else {
+    identical(after.reference, before.reference)
+  }
+
+  has_station
+    and has_reference
     and identical(after.height, correction.height else before.height)
     and identical(after.target, correction.target else before.target)
-    and identical(after.direction(), correction.direction else before.direction())
 }
 
 // Changes a setup and carries the change through.
@@ -314,6 +363,7 @@ pub fn Survey.correct(edit self, correction: Correction) {
       (old @setups)[correction.setup].placement,
       @setups[correction.setup].placement,
       correction,
+      @points,
     )
   }
 
