@@ -51,6 +51,9 @@ pub type Survey {
     identical(setup.shots.frame, frame_of(setup.placement, @setups))
   }
 
+  // Only a correction can move an established point.
+  claim every method except [correct] { keeps_points(old self, self) }
+
 // Whether this is a control point, or a shot from one of the first `count` setups.
 spec fn is_within(source: Source?, setups: [Setup], count: Int) -> Bool {
   if source is some(:shot(setup, at)) {
@@ -93,6 +96,11 @@ spec fn is_booked(
 pub fn Survey.new() -> Survey { Survey {} }
 
 pub fn Placement.backsight(self) -> Mark? {
+  claim match @reference?.baseline {
+    some(:backsight(mark)) => identical(result, some(mark))
+    some(:azimuth(_)) | none => result is none
+  }
+
   if @reference is some(Reference { baseline: :backsight(mark), .. }) { mark } else { none }
 }
 
@@ -108,6 +116,12 @@ pub fn Placement.direction(self) -> Direction? {
 }
 
 fn source_position(source: Source?, setups: [Setup]) -> Position? {
+  claim match source {
+    some(:control(position)) => identical(result, some(position))
+    some(:shot(setup, at)) => identical(result, setups[setup].shots.positions[at])
+    none => result is none
+  }
+
   match try source {
     :control(position) => position
     :shot(setup, at) => setups[setup].shots.positions[at]
@@ -116,7 +130,13 @@ fn source_position(source: Source?, setups: [Setup]) -> Position? {
 
 // Returns none unless the setup has a reference, and the points that it names have positions.
 fn frame_of(placement: Placement, setups: [Setup]) -> Frame? {
-  claim if placement.reference is none { result is none }
+  claim (result is not none)
+    == (placement.reference is not none
+      and source_position(placement.station.source, setups) is not none
+      and (if placement.backsight() is some(mark) {
+        source_position(mark.source, setups) is not none
+      }))
+
   claim if result is some(frame) {
     identical(some(frame.station), source_position(placement.station.source, setups))
       and identical(frame.height, placement.height)
@@ -149,6 +169,8 @@ fn frame_of(placement: Placement, setups: [Setup]) -> Frame? {
 
 // Returns none if the number is unknown, or its shot is held.
 pub fn Survey.position(self, number: PointNumber) -> Position? {
+  claim identical(result, source_position(@points.get(number)?.source, @setups))
+
   source_position(@points.get(number)?.source, @setups)
 }
 
@@ -159,6 +181,23 @@ pub spec fn keeps_points(before: Survey, after: Survey) -> Bool {
   every number, point in before.points {
     identical(after.points.get(number), some(point))
       and identical(after.position(number), before.position(number))
+  }
+}
+
+// The points are the same, apart from the one with this number.
+spec fn keeps_other_points(before: Survey, after: Survey, number: PointNumber) -> Bool {
+  every other: PointNumber {
+    other == number or identical(after.points.get(other), before.points.get(other))
+  }
+}
+
+// There's no new setup, and only the latest one's placement and shots can have changed.
+spec fn keeps_earlier_setups(before: Survey, after: Survey) -> Bool {
+  after.setups.size == before.setups.size and every index, setup in after.setups {
+    identical(setup, before.setups[index])
+      or (index == before.setups.size - 1
+        and setup.name == before.setups[index].name
+        and setup.line == before.setups[index].line)
   }
 }
 
@@ -175,43 +214,89 @@ fn Survey.reference(self, direction: Direction) -> Reference {
   Reference { baseline, circle: direction.circle }
 }
 
+// The control point is where its line puts it, and nothing else has changed.
+pub spec fn adds_control(before: Survey, after: Survey, line: Int, control: Control) -> Bool {
+  after.points.get(control.number) is some(point)
+    and point.line == line
+    and point.description == control.description
+    and point.source is :control(position)
+    and identical(position, control.position)
+    and keeps_other_points(before, after, control.number)
+    and identical(after.setups, before.setups)
+}
+
 pub fn Survey.add_control(edit self, line: Int, control: Control) {
-  claim fails == (old @points).has(control.number)
+  claim if (old @points).has(control.number) {
+    fails Refusal.number_taken
+  } else {
+    succeeds and adds_control(old self, self, line, control)
+  }
+
   claim if fails { identical(self, old self) }
   claim if succeeds { identical(@position(control.number), some(control.position)) }
-  claim keeps_points(old self, self)
 
   if @points.has(control.number) { fail Refusal.number_taken }
   source: Source = :control(control.position)
   @points[control.number] = Point { line, description: control.description, source }
 }
 
-pub fn Survey.begin_setup(edit self, line: Int, start: SetupStart) {
-  // A new setup has what its own line gives, and nothing of the last one's.
-  claim @setups.size == old @setups.size + 1
-  claim @setups.last() is some(setup)
+// A new setup has what its own line gives, and nothing of the last one's.
+pub spec fn begins_setup(before: Survey, after: Survey, line: Int, start: SetupStart) -> Bool {
+  after.setups.size == before.setups.size + 1
+    and after.setups.last() is some(setup)
+    and setup.name == start.name
+    and setup.line == line
     and setup.placement.reference is none
     and setup.placement.station.number == start.station
-    and is_current(setup.placement.station, @points)
+    and is_current(setup.placement.station, before.points)
     and identical(setup.placement.height, start.height)
     and identical(setup.placement.target, start.target)
+    and identical(after.setups[..before.setups.size], before.setups[..])
+    and identical(after.points, before.points)
+}
 
-  claim keeps_points(old self, self)
+pub fn Survey.begin_setup(edit self, line: Int, start: SetupStart) {
+  claim begins_setup(old self, self, line, start)
 
   station = @mark(start.station)
   placement = Placement { station, reference: none, height: start.height, target: start.target }
   @setups.push(Setup { name: start.name, line, placement, shots: Reduction.new(none, []) })
 }
 
+// The latest setup has the direction that was booked, and is otherwise as it was.
+pub spec fn orients(before: Survey, after: Survey, direction: Direction) -> Bool {
+  (before.setups.last(), after.setups.last()) is (some(was), some(now))
+    and is_booked(now.placement.reference, direction, before.points)
+    and identical(Placement { ..now.placement, reference: none }, was.placement)
+    and now.shots.observations.is_empty()
+    and keeps_earlier_setups(before, after)
+    and identical(after.points, before.points)
+}
+
 // Gives the latest setup its reference direction.
 pub fn Survey.orient(edit self, direction: Direction) {
   require @setups.last() is some(setup) and setup.placement.reference is none
-  claim keeps_points(old self, self)
+  claim orients(old self, self, direction)
 
   latest = @setups.size - 1
   placement = Placement { ..@setups[latest].placement, reference: @reference(direction) }
   shots = Reduction.new(frame_of(placement, @setups), [])
   @setups[latest] = Setup { ..@setups[latest], placement, shots }
+}
+
+// The new point is this shot's own observation, from the latest setup.
+pub spec fn adds_shot(before: Survey, after: Survey, line: Int, shot: Shot) -> Bool {
+  (before.setups.last(), after.setups.last()) is (some(was), some(now))
+    and identical(now.placement, was.placement)
+    and identical(now.shots.observations, was.shots.observations + [shot.observation])
+    and after.points.get(shot.number) is some(point)
+    and point.line == line
+    and point.description == shot.description
+    and point.source is :shot(setup, at)
+    and setup == before.setups.size - 1
+    and at == was.shots.observations.size
+    and keeps_other_points(before, after, shot.number)
+    and keeps_earlier_setups(before, after)
 }
 
 // Adds a shot to the latest setup.
@@ -222,14 +307,10 @@ pub fn Survey.shoot(edit self, line: Int, shot: Shot) {
   } else if (old @points).has(shot.number) {
     fails Refusal.number_taken
   } else {
-    succeeds
-      and @points.get(shot.number)?.source is some(:shot(setup, at))
-      and setup == old @setups.size - 1
-      and identical(@setups[setup].shots.observations[at], shot.observation)
+    succeeds and adds_shot(old self, self, line, shot)
   }
 
   claim if fails { identical(self, old self) }
-  claim keeps_points(old self, self)
 
   latest = @setups.size - 1
   if @setups[latest].placement.reference is none { fail Refusal.no_direction }
