@@ -13,8 +13,7 @@ pub port Trigonometry {
     guarded claim if result is some(positions) { positions.size == observations.size }
 }
 
-// One setup's observations, and their positions in its frame. Only this module can set the frame,
-// and it recomputes the positions when it does.
+// One setup's observations, and their positions in its frame.
 pub type Reduction {
   pub readonly frame: Frame?,
   pub readonly observations: List<Observation>,
@@ -22,8 +21,26 @@ pub type Reduction {
 }
   claim @positions.size == @observations.size
 
+  // Another frame takes a new Reduction, so positions can't be left over from the last one.
+  claim every method { identical(@frame, old @frame) }
+
+// Whether the C code was given this frame and these observations, and answered with these
+// positions. A claim can't ask it again, since nothing guarantees that foreign code repeats itself.
+spec fn was_reduced(frame: Frame?, observations: [Observation], positions: [Position?]) -> Bool {
+  positions.size == observations.size
+    and if frame is some(known) {
+      any Trigonometry.reduce(given, seen) returned answer {
+        identical(given, known)
+          and identical(seen, observations)
+          and every at, position in positions { identical(position, answer?.get(at)) }
+      }
+    } else {
+      every position in positions { position is none }
+    }
+}
+
 fn positions_in(frame: Frame?, observations: [Observation]) -> List<Position?> {
-  claim result.size == observations.size
+  claim was_reduced(frame, observations, result)
 
   if frame is some(known) and Trigonometry.reduce(known, observations) is some(positions) {
     return positions.map(position => some(position))
@@ -34,19 +51,22 @@ fn positions_in(frame: Frame?, observations: [Observation]) -> List<Position?> {
 
 pub fn Reduction.new(frame: Frame?, observations: [Observation]) -> Reduction {
   claim identical(result.frame, frame) and identical(result.observations[..], observations)
+  claim was_reduced(frame, observations, result.positions)
 
   Reduction { frame, observations, positions: positions_in(frame, observations) }
 }
 
 // Returns where an observation falls, without keeping it.
 pub fn Reduction.locate(self, observation: Observation) -> Position? {
+  claim was_reduced(@frame, [observation], [result])
+
   positions_in(@frame, [observation])[0]
 }
 
 pub fn Reduction.add(edit self, observation: Observation) {
-  claim identical(@frame, old @frame)
   claim identical(@observations, old @observations + [observation])
   claim identical(@positions[..old @positions.size], (old @positions)[..])
+  claim was_reduced(@frame, [observation], @positions[old @positions.size..])
 
   @positions.push(@locate(observation))
   @observations.push(observation)
