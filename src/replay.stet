@@ -16,7 +16,37 @@ pub data Corrected {
 
 pub data Replay { survey: Survey, refused: List<Refused>, corrected: List<Corrected> }
 
+// The correction was made, and is recorded with just the points that depend on its setup.
+spec fn records_correction(
+  before: Replay,
+  after: Replay,
+  line: Int,
+  correction: Correction,
+) -> Bool {
+  survey.corrects(before.survey, after.survey, correction)
+    and after.corrected.last() is some(record)
+    and identical(after.corrected, before.corrected + [record])
+    and record.line == line
+    and record.setup == correction.setup
+    and survey.are_dependents(record.recomputed, before.survey, correction.setup)
+}
+
 fn Replay.correct(edit self, line: Int, correction: Correction) {
+  claim succeeds == survey.is_usable(old @survey, correction)
+  claim if succeeds {
+    records_correction(old self, self, line, correction)
+  } else {
+    identical(self, old self)
+  }
+
+  // No corner moves without the surveyor's being told that it was recomputed.
+  claim if succeeds and @corrected.last() is some(record) {
+    every number: PointNumber {
+      record.recomputed.has(number)
+        or identical(@survey.position(number), (old @survey).position(number))
+    }
+  }
+
   recomputed = @survey.points_depending_on(correction.setup)
   before = recomputed.filter_map(number => (number, try @survey.position(number)))
   @survey.correct(correction)

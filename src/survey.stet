@@ -357,13 +357,18 @@ fn Survey.dependents(self, corrected: Size) -> List<Bool> {
   flags
 }
 
+// Whether these are just the points that depend on the setup.
+pub spec fn are_dependents(numbers: [PointNumber], survey: Survey, corrected: Size) -> Bool {
+  every number: PointNumber {
+    numbers.has(number)
+      == (survey.points.get(number)?.source is some(:shot(setup, _))
+        and depends(survey.setups, setup, corrected))
+  }
+}
+
 // Returns the points that a correction of this setup recomputes.
 pub fn Survey.points_depending_on(self, corrected: Size) -> List<PointNumber> {
-  claim every number: PointNumber {
-    result.has(number)
-      == (@points.get(number)?.source is some(:shot(setup, _))
-        and depends(@setups, setup, corrected))
-  }
+  claim are_dependents(result, self, corrected)
 
   flags = @dependents(corrected)
   var numbers = List<PointNumber>()
@@ -397,7 +402,7 @@ fn Survey.corrected_placement(self, correction: Correction) -> Placement {
 }
 
 // Whether the correction names only points that were known before its setup began, or control.
-spec fn is_usable(survey: Survey, correction: Correction) -> Bool {
+pub spec fn is_usable(survey: Survey, correction: Correction) -> Bool {
   (if correction.station is some(number) { is_earlier(survey, number, correction.setup) })
     and (if correction.direction?.sighted is some(:backsight(number)) {
       is_earlier(survey, number, correction.setup)
@@ -433,32 +438,32 @@ spec fn is_amended(
     and identical(after.target, correction.target else before.target)
 }
 
+// The setup has the correction's values, and what doesn't depend on it is untouched. Survey's own
+// claims say that the rest is fresh.
+pub spec fn corrects(before: Survey, after: Survey, correction: Correction) -> Bool {
+  identical(after.points, before.points)
+    and after.setups.size == before.setups.size
+    and every index, now in after.setups {
+      was = before.setups[index]
+      has_values = if index == correction.setup {
+        is_amended(was.placement, now.placement, correction, before.points)
+      } else {
+        identical(now.placement, was.placement)
+      }
+
+      has_values
+        and now.name == was.name
+        and now.line == was.line
+        and identical(now.shots.observations, was.shots.observations)
+        and (depends(before.setups, index, correction.setup) or identical(now, was))
+    }
+}
+
 // Changes a setup and carries the change through.
 pub fn Survey.correct(edit self, correction: Correction) {
   require correction.setup < @setups.size
   claim succeeds == is_usable(old self, correction)
-  claim if fails { identical(self, old self) }
-
-  claim if succeeds {
-    is_amended(
-      (old @setups)[correction.setup].placement,
-      @setups[correction.setup].placement,
-      correction,
-      @points,
-    )
-  }
-
-  // No point or observation is lost, and no other setup's booked values change.
-  claim identical(@points, old @points) and @setups.size == old @setups.size
-  claim every index, setup in @setups {
-    identical(setup.shots.observations, (old @setups)[index].shots.observations)
-      and (index == correction.setup or identical(setup.placement, (old @setups)[index].placement))
-  }
-
-  // What doesn't depend on the setup is untouched. Survey's own claims say that the rest is fresh.
-  claim every index, setup in @setups {
-    depends(old @setups, index, correction.setup) or identical(setup, (old @setups)[index])
-  }
+  claim if succeeds { corrects(old self, self, correction) } else { identical(self, old self) }
 
   placement = @corrected_placement(correction)
   flags = @dependents(correction.setup)
@@ -470,6 +475,8 @@ pub fn Survey.correct(edit self, correction: Correction) {
     invariant @setups.size == before.size
     invariant every at, setup in @setups {
       identical(setup.placement, before[at].placement)
+        and setup.name == before[at].name
+        and setup.line == before[at].line
         and identical(setup.shots.observations, before[at].shots.observations)
         and (flags[at] or identical(setup, before[at]))
     }
