@@ -1,5 +1,5 @@
 // Replays a field book into a survey, and keeps a record of what was refused or corrected.
-import ./book { Correction, Direction, Line, Mistake }
+import ./book { Control, Correction, Direction, Line, Mistake, Shot }
 import ./measures { PointNumber, Shift }
 import ./survey { Refusal, Survey }
 
@@ -68,10 +68,7 @@ fn Replay.orient(edit self, line: Int, direction: Direction) {
   @survey.orient(direction)
 }
 
-fn Replay.enter(edit self, line: Line) {
-  // Only a correction can move an established point.
-  claim line.entry is :correction(_) or survey.keeps_points(old @survey, @survey)
-
+fn Replay.apply(edit self, line: Line) {
   match line.entry {
     :control(control) => @survey.add_control(line.number, control)
     :setup(start) => @survey.begin_setup(line.number, start)
@@ -81,13 +78,100 @@ fn Replay.enter(edit self, line: Line) {
   }
 }
 
+// The refusal is recorded, and nothing else has changed.
+spec fn refuses(before: Replay, after: Replay, line: Line, refusal: Refusal) -> Bool {
+  after.refused.last() is some(record)
+    and identical(after.refused, before.refused + [record])
+    and identical(record.line, line)
+    and record.setups_begun == before.survey.setups.size
+    and record.refusal == refusal
+    and identical(after.survey, before.survey)
+    and identical(after.corrected, before.corrected)
+}
+
+// All that one line of a book does.
+spec fn follows(before: Replay, after: Replay, line: Line) -> Bool {
+  (was, now) = (before.survey, after.survey)
+  is_accepted = identical(after.refused, before.refused)
+  is_quiet = is_accepted and identical(after.corrected, before.corrected)
+  match line.entry {
+    :control(control) if was.points.has(control.number) =>
+      refuses(before, after, line, :number_taken)
+    :control(control) => is_quiet and survey.adds_control(was, now, line.number, control)
+    :setup(start) => is_quiet and survey.begins_setup(was, now, line.number, start)
+    :direction(direction) => is_quiet and survey.orients(was, now, direction)
+    :shot(_) if was.setups.last()?.placement.reference is none =>
+      refuses(before, after, line, :no_direction)
+    :shot(shot) if was.points.has(shot.number) => refuses(before, after, line, :number_taken)
+    :shot(shot) => is_quiet and survey.adds_shot(was, now, line.number, shot)
+    :correction(correction) if survey.is_usable(was, correction) =>
+      is_accepted and records_correction(before, after, line.number, correction)
+    :correction(_) =>
+      after.refused.last() is some(record) and refuses(before, after, line, record.refusal)
+  }
+}
+
+fn Replay.enter(edit self, line: Line) {
+  claim fails
+    == (line.entry is :direction(_)
+      and (old @survey).setups.last()?.placement.reference is not none)
+  claim if succeeds { follows(old self, self, line) }
+
+  // Only a correction can move an established point.
+  claim line.entry is :correction(_) or survey.keeps_points(old @survey, @survey)
+
+  @apply(line) catch Refusal(refusal) {
+    @refused.push(Refused { line, setups_begun: @survey.setups.size, refusal })
+  }
+}
+
+// The replay before any line, and after each one.
+spec data History { states: List<Replay> }
+
+spec fn leads_to(history: History, lines: [Line], end: Replay) -> Bool {
+  states = history.states
+  states.size == lines.size + 1
+    and states[0].survey.setups.is_empty()
+    and states[0].survey.points.is_empty()
+    and states[0].refused.is_empty()
+    and states[0].corrected.is_empty()
+    and (every at, line in lines { follows(states[at], states[at + 1], line) })
+    and identical(states[lines.size], end)
+}
+
+// Whether the point that this line gives, if any, still has its number or was reported as refused.
+spec fn is_accounted_for(line: Line, replay: Replay) -> Bool {
+  is_established = match line.entry {
+    :control(Control { number, .. }) | :shot(Shot { number, .. }) =>
+      replay.survey.points.get(number)?.line == line.number
+    else => true
+  }
+
+  is_established or any refused in replay.refused { refused.line.number == line.number }
+}
+
 // The lines have to come from book.parse, which checks that each one has a setup to belong to.
 pub fn Replay.of(lines: [Line]) -> Replay {
+  // The result is what the lines do, each once and in order, and nothing else.
+  claim if succeeds {
+    any history: History { leads_to(history, lines, result) }
+  }
+
+  claim if fails { Replay.enter failed _ }
+
+  // No point is silently lost or replaced.
+  claim if succeeds {
+    every line in lines { is_accounted_for(line, result) }
+  }
+
   var replay = Replay { survey: Survey.new(), refused: [], corrected: [] }
-  for line in lines {
-    replay.enter(line) catch Refusal(refusal) {
-      replay.refused.push(Refused { line, setups_begun: replay.survey.setups.size, refusal })
-    }
+  spec var history = History { states: [replay] }
+  for at, line in lines {
+    invariant leads_to(history, lines[..at], replay)
+    invariant every done in lines[..at] { is_accounted_for(done, replay) }
+
+    replay.enter(line)
+    spec history = History { states: history.states + [replay] }
   }
 
   replay
