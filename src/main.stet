@@ -31,7 +31,13 @@ fn print(text: Str) {
   }
 }
 
+spec fn is_free_of_refusals() -> Bool {
+  Replay.of called and every Replay.of(_) returned replay { replay.refused.is_empty() }
+}
+
 fn compare(lines: [Line]) -> Bool {
+  claim if succeeds { result or is_free_of_refusals() }
+
   replay = Replay.of(lines)
   noticed = notices.list(replay)
   comparison = moves.compare(lines, replay.survey)
@@ -40,6 +46,8 @@ fn compare(lines: [Line]) -> Bool {
 }
 
 fn points(lines: [Line]) -> Bool {
+  claim if succeeds { result or is_free_of_refusals() }
+
   replay = Replay.of(lines)
   noticed = notices.list(replay)
   for notice in noticed { io.print_error(notice.shown()) }
@@ -60,6 +68,9 @@ fn report_error(exit_code: u8, message: Str) -> u8 {
 }
 
 fn main() -> u8 {
+  // A run that refused a line never says that all is well.
+  claim every Replay.of(_) returned replay { replay.refused.is_empty() or result != 0 }
+
   command = cli.read<Command>("stood") catch e { return cli.report(e) }
   needs_attention = run(command) catch failure {
     return match failure {

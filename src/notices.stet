@@ -84,6 +84,14 @@ fn held_notices(survey: Survey) -> List<Notice> {
 
 // In the order of the book's lines.
 pub fn list(replay: Replay) -> List<Notice> {
+  claim every refused in replay.refused {
+    any notice in result { notice.line == refused.line.number and notice.is_problem }
+  }
+
+  claim every corrected in replay.corrected {
+    any notice in result { notice.line == corrected.line and not notice.is_problem }
+  }
+
   refusals = replay.refused.map(refused => {
     text = "refused: {describe_refusal(replay.survey, refused)}"
     Notice { line: refused.line.number, is_problem: true, text }
@@ -94,7 +102,12 @@ pub fn list(replay: Replay) -> List<Notice> {
     Notice { line: corrected.line, is_problem: false, text }
   })
 
-  (refusals + corrections + held_notices(replay.survey)).sorted_by(notice => notice.line)
+  notices = refusals + corrections + held_notices(replay.survey)
+  prove every at, refused in replay.refused {
+    notices[at].line == refused.line.number and notices[at].is_problem
+  }
+
+  notices.sorted_by(notice => notice.line)
 }
 
 pub fn Notice.shown(self) -> Text { "line {@line}: {@text}" }
