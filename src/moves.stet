@@ -3,7 +3,7 @@ import ./book { Line }
 import ./faults { Cause, Gap }
 import ./measures { PointNumber, Position, Shift }
 import ./survey { Survey }
-import ./tracing
+import ./tracing { OldPoint }
 
 // A shorter move would print as 0.000.
 const smallest_move = 0.0005
@@ -29,18 +29,62 @@ fn change_between(was: Position, now: Position?) -> Change? {
   if shift.distance() >= smallest_move { :moved(shift) } else { none }
 }
 
+// Returns none if the point is where the old module had it.
+fn move_of(number: PointNumber, old_point: OldPoint, survey: Survey) -> Move? {
+  claim (result is none) == is_in_place(old_point.position, survey.position(number))
+  claim if result is some(move) { move.number == number and is_true(move, old_point, survey) }
+
+  (was, now) = (old_point.position, survey.position(number))
+  change: Change = if survey.points.has(number) { try change_between(was, now) } else { :refused }
+  description = survey.points.get(number)?.description else old_point.description
+
+  // At least half of any move is on the plan or in elevation, so this leaves it a cause.
+  causes = Gap.between(was, now, tolerance: smallest_move / 2.0).filter(old_point.causes)
+  Move { number, description, was, change, causes }
+}
+
+// The figure is NOTES.md's, and is written out so that the claims don't follow `smallest_move`.
+spec fn is_in_place(was: Position, now: Position?) -> Bool {
+  now is some(position)
+    and position.elevation is not none
+    and not (Shift.between(was, position).distance() >= 0.0005)
+}
+
+// Whether the move runs from the old module's position to the survey's, or says why there's none.
+spec fn is_true(move: Move, old_point: OldPoint, survey: Survey) -> Bool {
+  now = survey.position(move.number)
+  identical(move.was, old_point.position) and match move.change {
+    :refused => not survey.points.has(move.number)
+    :held => survey.points.has(move.number) and now is none
+    :moved(shift) | :lost_elevation(shift) => now is some(position)
+      and identical(shift, Shift.between(old_point.position, position))
+      and (move.change is :lost_elevation(_)) == (position.elevation is none)
+  }
+}
+
+// Whether these are the moves of just the points that the old module put somewhere else.
+spec fn are_moves_of(moves: [Move], points: Map<PointNumber, OldPoint>, survey: Survey) -> Bool {
+  (every number, old_point in points {
+    is_in_place(old_point.position, survey.position(number))
+      or any move in moves { move.number == number }
+  })
+    and every move in moves {
+      points.get(move.number) is some(old_point)
+        and not is_in_place(old_point.position, survey.position(move.number))
+        and is_true(move, old_point, survey)
+    }
+}
+
+fn Comparison.of(points: Map<PointNumber, OldPoint>, survey: Survey) -> Comparison {
+  claim are_moves_of(result.moves, points, survey)
+
+  moves = points.filter_map((number, old_point) => move_of(number, old_point, survey))
+  Comparison { point_count: points.size, moves: moves.sorted_by(move => move.number) }
+}
+
 // The old module stores every number in the book, so its points include all of the survey's.
 pub fn compare(lines: [Line], survey: Survey) -> Comparison {
-  points = tracing.old_points(lines, survey)
-  moves = points.filter_map((number, old_point) => {
-    (was, now) = (old_point.position, survey.position(number))
-    change: Change = if survey.points.has(number) { try change_between(was, now) } else { :refused }
-    description = survey.points.get(number)?.description else old_point.description
+  claim any tracing.old_points(_, _) returned points { are_moves_of(result.moves, points, survey) }
 
-    // At least half of any move is on the plan or in elevation, so this leaves it a cause.
-    causes = Gap.between(was, now, tolerance: smallest_move / 2.0).filter(old_point.causes)
-    Move { number, description, was, change, causes }
-  })
-
-  Comparison { point_count: points.size, moves: moves.sorted_by(move => move.number) }
+  Comparison.of(tracing.old_points(lines, survey), survey)
 }
