@@ -33,13 +33,19 @@ fn Trace.inherited(self, survey: Survey, mark: Mark, uses_elevation: Bool) -> Li
   faults.passed_through(mark.number, used.filter(point.causes))
 }
 
+// Whether the mark is still the point that `line` named. A correction can keep the number, but tie
+// it to a control point that was entered afterward.
+fn is_as_booked(survey: Survey, mark: Mark, booked: PointNumber, line: Int) -> Bool {
+  mark.number == booked and (mark.source is none or survey.points[booked].line < line)
+}
+
 fn Trace.begin_setup(edit self, survey: Survey, line: Int, start: SetupStart, step: Step) {
   station = survey.setups[@setup].placement.station
   @station_causes = if survey.position_of(station) == step.station {
     []
   } else if step.was_ignored {
     [@leftover(:station)]
-  } else if station.number != start.station {
+  } else if not is_as_booked(survey, station, start.station, line) {
     [@corrected(:station)]
   } else {
     @inherited(survey, station, uses_elevation: true)
@@ -55,8 +61,11 @@ fn Trace.orient(edit self, survey: Survey, line: Int, booked: Direction) {
   placement = survey.setups[@setup].placement
   @set_on[:direction] = line
   @direction_causes = if placement.direction() == booked { [] } else { [@corrected(:direction)] }
-  if placement.backsight() is some(mark) and booked.sighted == :backsight(mark.number) {
+  (some(mark), :backsight(number)) = (placement.backsight(), booked.sighted) else return
+  if is_as_booked(survey, mark, number, line) {
     @direction_causes.append(@inherited(survey, mark, uses_elevation: false))
+  } else {
+    @direction_causes = [@corrected(:direction)]
   }
 }
 

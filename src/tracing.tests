@@ -94,3 +94,15 @@ test "a point passes on only its nearest fault of a kind" {
     "6 leftover instrument height: setup C used the one from line 3, carried through point 5",
   ]
 }
+
+// The old module has point 5 from a refused shot. The survey only gets one from the control line.
+test "a correction onto a later point with the booked number is the cause" {
+  refused = [setup_line("B", 1), "shot 5 0-00-00 90-00-00 10"]
+  on_5 = [setup_line("C", 5), "azimuth 0-00-00 0-00-00", shoot(6)]
+  expect causes_after(refused[..] + on_5 + ["control 5 1010 1000 60", "correct C on 5"])
+    == ["6 corrected station: setup C used the one first booked"]
+
+  sighting_5 = [setup_line("C", 3), sight(5), shoot(6)]
+  expect causes_after(refused[..] + sighting_5 + ["control 5 0 0 0", "correct C {sight(5)}"])
+    == ["6 corrected direction: setup C used the one first booked"]
+}
