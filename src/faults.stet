@@ -15,19 +15,23 @@ pub type Fault =
   | reused(number: PointNumber, line: Int)
 
 // `through` is the station or the backsight that passed the fault on, if it arose earlier.
-pub data Cause { fault: Fault, through: PointNumber? = none }
+pub data Cause { fault: Fault, explains: Gap, through: PointNumber? = none }
 
-// A point that's overwritten can move any way, as one with the wrong station can.
-fn Fault.part(self) -> Part {
-  match self {
-    :leftover(part, _, _) | :corrected(part, _) => part
-    :reused(_, _) => :station
+pub fn Cause.new(fault: Fault) -> Cause {
+  explains = match fault {
+    :leftover(part, _, _) | :corrected(part, _) => Gap {
+      in_plan: part.moves_plan,
+      in_elevation: part.moves_elevation,
+    }
+    :reused(_, _) => Gap { in_plan: true, in_elevation: true }
   }
+
+  Cause { fault, explains }
 }
 
 fn Fault.is_like(self, other: Fault) -> Bool {
   match (self, other) {
-    (:leftover(..), :leftover(..)) | (:corrected(..), :corrected(..)) => @part() == other.part()
+    (:leftover(a, ..), :leftover(b, ..)) | (:corrected(a, _), :corrected(b, _)) => a == b
     (:reused(..), :reused(..)) => true
     else => false
   }
@@ -44,32 +48,44 @@ pub fn Gap.between(was: Position, now: Position?, tolerance: F64 = 0.0) -> Gap {
   }
 }
 
-// Keeps the causes that can account for this gap.
+fn Gap.is_empty(self) -> Bool { not @in_plan and not @in_elevation }
+
+fn Gap.within(self, other: Gap) -> Gap {
+  Gap { in_plan: @in_plan and other.in_plan, in_elevation: @in_elevation and other.in_elevation }
+}
+
+fn Gap.without(self, other: Gap) -> Gap {
+  @within(Gap { in_plan: not other.in_plan, in_elevation: not other.in_elevation })
+}
+
+// Keeps the causes that can account for this gap. From here on, they account for nothing else.
 pub fn Gap.filter(self, causes: [Cause]) -> List<Cause> {
-  causes.filter(cause => {
-    part = cause.fault.part()
-    (@in_plan and part.moves_plan) or (@in_elevation and part.moves_elevation)
+  causes.filter_map(cause => {
+    explains = cause.explains.within(self)
+    if explains.is_empty() { none } else { Cause { ..cause, explains } }
   })
+}
+
+// Of the faults that match, keeps the first on the plan and the first in elevation.
+fn first_of_each(causes: [Cause], is_match: fn(Fault, Fault) -> Bool) -> List<Cause> {
+  var kept = List<Cause>()
+  for cause in causes {
+    var explains = cause.explains
+    for earlier in kept {
+      if is_match(earlier.fault, cause.fault) { explains = explains.without(earlier.explains) }
+    }
+
+    if not explains.is_empty() { kept.push(Cause { ..cause, explains }) }
+  }
+
+  kept
 }
 
 // What a point passes on to the shots that rest on it. It's only the first of each kind, or else a
 // long traverse would repeat every earlier setup's faults at every point.
 pub fn passed_through(number: PointNumber, causes: [Cause]) -> List<Cause> {
-  var passed = List<Cause>()
-  for cause in causes {
-    if passed.any(earlier => earlier.fault.is_like(cause.fault)) { continue }
-    passed.push(Cause { fault: cause.fault, through: number })
-  }
-
-  passed
+  first_of_each(causes, (a, b) => a.is_like(b)).map(cause => Cause { ..cause, through: number })
 }
 
 // A fault that comes through both the station and the backsight is one cause.
-pub fn without_repeats(causes: [Cause]) -> List<Cause> {
-  var distinct = List<Cause>()
-  for cause in causes {
-    if not distinct.any(earlier => earlier.fault == cause.fault) { distinct.push(cause) }
-  }
-
-  distinct
-}
+pub fn without_repeats(causes: [Cause]) -> List<Cause> { first_of_each(causes, (a, b) => a == b) }

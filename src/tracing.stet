@@ -19,11 +19,9 @@ type Trace {
   direction_causes: List<Cause> = [],
 }
 
-fn Trace.leftover(self, part: Part) -> Cause {
-  Cause { fault: :leftover(part, @setup, @set_on.get(part)) }
-}
+fn Trace.leftover(self, part: Part) -> Cause { Cause(:leftover(part, @setup, @set_on.get(part))) }
 
-fn Trace.corrected(self, part: Part) -> Cause { Cause { fault: :corrected(part, @setup) } }
+fn Trace.corrected(self, part: Part) -> Cause { Cause(:corrected(part, @setup)) }
 
 // The causes that a station or a backsight passes on. A backsight's elevation is never used.
 fn Trace.inherited(self, survey: Survey, mark: Mark, uses_elevation: Bool) -> List<Cause> {
@@ -41,12 +39,11 @@ fn is_as_booked(survey: Survey, mark: Mark, booked: PointNumber, line: Int) -> B
 
 fn Trace.begin_setup(edit self, survey: Survey, line: Int, start: SetupStart, step: Step) {
   station = survey.setups[@setup].placement.station
-  @station_causes = if survey.position_of(station) == step.station {
-    []
-  } else if step.was_ignored {
-    [@leftover(:station)]
+  gap = Gap.between(step.station, survey.position_of(station))
+  @station_causes = if step.was_ignored {
+    gap.filter([@leftover(:station)])
   } else if not is_as_booked(survey, station, start.station, line) {
-    [@corrected(:station)]
+    gap.filter([@corrected(:station)])
   } else {
     @inherited(survey, station, uses_elevation: true)
   }
@@ -93,7 +90,7 @@ fn Trace.shot_causes(self, setup: Setup, shot: Shot, step: Step) -> List<Cause> 
 fn Trace.store(edit self, survey: Survey, line: Int, number: PointNumber, take point: OldPoint) {
   var stored = point
   if survey.points.get(number) is some(established) and established.line < line {
-    stored.causes.insert(0, Cause { fault: :reused(number, line) })
+    stored.causes.insert(0, Cause(:reused(number, line)))
   }
 
   @points[number] = stored

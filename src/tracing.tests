@@ -106,3 +106,30 @@ test "a correction onto a later point with the booked number is the cause" {
   expect causes_after(refused[..] + sighting_5 + ["control 5 0 0 0", "correct C {sight(5)}"])
     == ["6 corrected direction: setup C used the one first booked"]
 }
+
+// Point 9 is point 1, levelled again.
+test "a station that's only higher isn't blamed for a turn" {
+  sighting_3 = [setup_line("B", 2), sight(3), shoot(4)]
+  corrections: List<Text> = ["control 9 1000 1000 51", "correct A on 9 backsight 2 1-00-00"]
+  expect causes_after(sighting_3[..] + corrections) == [
+    "3 corrected station: setup A used the one first booked",
+    "3 corrected direction: setup A used the one first booked",
+    "4 corrected direction: setup A used the one first booked, carried through point 3",
+  ]
+}
+
+test "a nearer fault in elevation doesn't hide one of its kind on the plan" {
+  sighting_3 = [setup_line("B", 2), sight(3), shoot(4)]
+  on_4 = [setup_line("C", 4), "azimuth 0-00-00 0-00-00", shoot(5)]
+  corrections: List<Text> = [
+    "control 8 990 1000 50",
+    "control 9 1100 1000 51",
+    "correct A on 8",
+    "correct B on 9",
+  ]
+  expect causes_after(sighting_3[..] + on_4 + corrections).filter(cause => cause.starts_with("5"))
+    == [
+      "5 corrected station: setup B used the one first booked, carried through point 4",
+      "5 corrected station: setup A used the one first booked, carried through point 4",
+    ]
+}
