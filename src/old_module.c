@@ -40,6 +40,7 @@ static Step key_in(Entry entry) {
   }
 
   step.station = from_xyz(cogo_station);
+  step.zero_azimuth = cogo_reference;
   step.height = cogo_instrument_height;
   step.target = cogo_target_height;
   return step;

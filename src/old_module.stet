@@ -9,6 +9,7 @@ pub data Step {
   was_ignored: Bool,
   stored: Position?,
   station: Position,
+  zero_azimuth: F64,
   height: Length,
   target: Length,
 }

@@ -17,6 +17,8 @@ type Trace {
   setup: Size = 0,
   station_causes: List<Cause> = [],
   direction_causes: List<Cause> = [],
+  // Where that setup's circle really reads zero, if that's known.
+  zero_azimuth: F64? = none,
 }
 
 fn Trace.leftover(self, part: Part) -> Cause { Cause(:leftover(part, @setup, @set_on.get(part))) }
@@ -49,6 +51,7 @@ fn Trace.begin_setup(edit self, survey: Survey, line: Int, start: SetupStart, st
   }
 
   @direction_causes = [@leftover(:direction)]
+  @zero_azimuth = survey.setups[@setup].shots.zero_azimuth()
   if not step.was_ignored { @set_on[:station] = line }
   if start.height is not none { @set_on[:height] = line }
   if start.target is not none { @set_on[:target] = line }
@@ -77,10 +80,17 @@ fn Trace.height_causes(
   [if @set_on.get(part) == setup.line { @corrected(part) } else { @leftover(part) }]
 }
 
-fn Trace.shot_causes(self, setup: Setup, shot: Shot, step: Step) -> List<Cause> {
+// A direction that comes to the right one moves nothing, though it's still why a shot was refused.
+fn Trace.turn_causes(self, survey: Survey, line: Int, shot: Shot, step: Step) -> List<Cause> {
+  is_established = survey.points.get(shot.number) is some(point) and point.line <= line
+  if is_established and @zero_azimuth == step.zero_azimuth { [] } else { @direction_causes }
+}
+
+fn Trace.shot_causes(self, survey: Survey, line: Int, shot: Shot, step: Step) -> List<Cause> {
+  setup = survey.setups[@setup]
   target = shot.observation.target else setup.placement.target
   causes = @station_causes
-    + @direction_causes
+    + @turn_causes(survey, line, shot, step)
     + @height_causes(setup, :height, step.height, setup.placement.height)
     + @height_causes(setup, :target, step.target, target)
 
@@ -120,7 +130,7 @@ pub fn old_points(lines: [Line], survey: Survey) -> Map<PointNumber, OldPoint> {
       :shot(shot) => {
         if shot.observation.target is not none { trace.set_on[:target] = line }
         position = step.stored else panic("the old module stores every shot")
-        causes = trace.shot_causes(survey.setups[trace.setup], shot, step)
+        causes = trace.shot_causes(survey, line, shot, step)
         trace.store(survey, line, shot.number, OldPoint {
           position,
           description: shot.description,

@@ -133,3 +133,26 @@ test "a nearer fault in elevation doesn't hide one of its kind on the plan" {
       "5 corrected station: setup A used the one first booked, carried through point 4",
     ]
 }
+
+// Setup A's correction slides point 3 along, and then B stands on it and C on B's shot.
+fn causes_past(b_direction: Str, b_correction: Str) -> List<Text> {
+  on_3 = [setup_line("B", 3), b_direction, b_correction, shoot(4)]
+  on_4 = [setup_line("C", 4), "azimuth 0-00-00 0-00-00", shoot(5)]
+  causes_after(on_3[..] + on_4 + ["control 9 1001 1000 50", "correct A on 9"])
+}
+
+const slid: List<Text> = [
+  "3 corrected station: setup A used the one first booked",
+  "4 corrected station: setup A used the one first booked, carried through point 3",
+  "5 corrected station: setup A used the one first booked, carried through point 4",
+]
+
+test "a direction that comes to the right one isn't blamed for another fault's move" {
+  booked = each("", sight(99), "azimuth 0-00-00 0-00-00")
+  expect causes_past(booked, "correct B azimuth 10-00-00 10-00-00") == slid
+}
+
+test "a shot before the direction is blamed on the leftover, even if that was right" {
+  expect causes_after([setup_line("B", 1), shoot(4), sight(2)])
+    == ["4 leftover direction: setup B used the one from line 4"]
+}
