@@ -40,7 +40,7 @@ fn Fault.is_like(self, other: Fault) -> Bool {
 // The respects in which the old module's position isn't the survey's.
 pub data Gap { in_plan: Bool, in_elevation: Bool }
 
-pub fn Gap.between(was: Position, now: Position?, tolerance: F64 = 0.0) -> Gap {
+pub fn Gap.between(was: Position, now: Position?, tolerance: F64) -> Gap {
   shift = Shift.between(was, now else return Gap { in_plan: true, in_elevation: true })
   Gap {
     in_plan: shift.north.hypot(shift.east) > tolerance,

@@ -8,6 +8,9 @@ import ./tracing { OldPoint }
 // A shorter move would print as 0.000.
 const smallest_move = 0.0005
 
+// Two ways of working out one length or angle can differ by this much, with neither at fault.
+const rounding = 1e-8
+
 // A shift is from the old module's position to the survey's.
 pub type Change = moved(Shift) | lost_elevation(Shift) | held | refused
 
@@ -84,7 +87,13 @@ fn Comparison.of(points: Map<PointNumber, OldPoint>, survey: Survey) -> Comparis
 
 // The old module stores every number in the book, so its points include all of the survey's.
 pub fn compare(lines: [Line], survey: Survey) -> Comparison {
-  claim any tracing.old_points(_, _) returned points { are_moves_of(result.moves, points, survey) }
+  claim any tracing.old_points(_, _, _) returned points {
+    are_moves_of(result.moves, points, survey)
+  }
 
-  Comparison.of(tracing.old_points(lines, survey), survey)
+  comparison = Comparison.of(tracing.old_points(lines, survey, rounding), survey)
+  if comparison.moves.all(move => not move.causes.is_empty()) { return comparison }
+
+  // A very short backsight has magnified what passed for rounding, so every difference counts.
+  Comparison.of(tracing.old_points(lines, survey, tolerance: 0.0), survey)
 }

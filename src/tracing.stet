@@ -10,6 +10,8 @@ import ./survey { Mark, Setup, Survey }
 pub data OldPoint { position: Position, description: Text, causes: List<Cause> }
 
 type Trace {
+  // Lengths or degrees that are within this of each other count as the same.
+  tolerance: F64,
   points: Map<PointNumber, OldPoint> = Map(),
   // The line that last set each of the old module's globals.
   set_on: Map<Part, Int> = Map(),
@@ -28,7 +30,7 @@ fn Trace.corrected(self, part: Part) -> Cause { Cause(:corrected(part, @setup)) 
 // The causes that a station or a backsight passes on. A backsight's elevation is never used.
 fn Trace.inherited(self, survey: Survey, mark: Mark, uses_elevation: Bool) -> List<Cause> {
   point = @points.get(mark.number) else panic("the old module used this point")
-  gap = Gap.between(point.position, survey.position_of(mark))
+  gap = Gap.between(point.position, survey.position_of(mark), @tolerance)
   used = Gap { ..gap, in_elevation: gap.in_elevation and uses_elevation }
   faults.passed_through(mark.number, used.filter(point.causes))
 }
@@ -41,7 +43,7 @@ fn is_as_booked(survey: Survey, mark: Mark, booked: PointNumber, line: Int) -> B
 
 fn Trace.begin_setup(edit self, survey: Survey, line: Int, start: SetupStart, step: Step) {
   station = survey.setups[@setup].placement.station
-  gap = Gap.between(step.station, survey.position_of(station))
+  gap = Gap.between(step.station, survey.position_of(station), @tolerance)
   @station_causes = if step.was_ignored {
     gap.filter([@leftover(:station)])
   } else if not is_as_booked(survey, station, start.station, line) {
@@ -80,10 +82,14 @@ fn Trace.height_causes(
   [if @set_on.get(part) == setup.line { @corrected(part) } else { @leftover(part) }]
 }
 
+// In degrees, the short way round.
+fn angle_between(a: F64, b: F64) -> F64 { (a - b - 360.0 * ((a - b) / 360.0).round()).abs() }
+
 // A direction that comes to the right one moves nothing, though it's still why a shot was refused.
 fn Trace.turn_causes(self, survey: Survey, line: Int, shot: Shot, step: Step) -> List<Cause> {
   is_established = survey.points.get(shot.number) is some(point) and point.line <= line
-  if is_established and @zero_azimuth == step.zero_azimuth { [] } else { @direction_causes }
+  is_right = @zero_azimuth is some(right) and angle_between(right, step.zero_azimuth) < @tolerance
+  if is_established and is_right { [] } else { @direction_causes }
 }
 
 fn Trace.shot_causes(self, survey: Survey, line: Int, shot: Shot, step: Step) -> List<Cause> {
@@ -107,8 +113,8 @@ fn Trace.store(edit self, survey: Survey, line: Int, number: PointNumber, take p
 }
 
 // Returns every point that the old module has at the end of the book.
-pub fn old_points(lines: [Line], survey: Survey) -> Map<PointNumber, OldPoint> {
-  var trace = Trace {}, setups_begun = 0
+pub fn old_points(lines: [Line], survey: Survey, tolerance: F64) -> Map<PointNumber, OldPoint> {
+  var trace = Trace { tolerance }, setups_begun = 0
   for index, step in OldModule.replay(lines.map(line => line.entry)) {
     line = lines[index].number
     match lines[index].entry {

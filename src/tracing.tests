@@ -156,3 +156,25 @@ test "a shot before the direction is blamed on the leftover, even if that was ri
   expect causes_after([setup_line("B", 1), shoot(4), sight(2)])
     == ["4 leftover direction: setup B used the one from line 4"]
 }
+
+test "a direction is the same after a whole turn, or if only rounding parts them" {
+  (booked, corrected) = each(
+    ("azimuth 350-00-00 0-00-00", "azimuth 0-00-00 10-00-00"),
+    ("azimuth 71-12-40 0-00-00", "azimuth 271-19-47 200-07-07"),
+  )
+
+  expect causes_past(booked, "correct B {corrected}") == slid
+}
+
+test "faults that cancel aren't passed on" {
+  on_3 = [setup_line("B", 3), sight(1), shoot(4), "correct B height 1"]
+  heights = each("height 2.5 target 3", "height 14.6 target 15.1")  // The second leaves rounding.
+  expect causes_after(on_3[..] + ["correct A {heights}"])
+    == ["4 corrected instrument height: setup B used the one first booked"]
+}
+
+test "a move that a short backsight magnifies from almost nothing still has its cause" {
+  marks: List<Text> = ["control 8 1000.001 1000 50", "control 8 1000.001 1000.000000005 50"]
+  expect causes_after(marks + [setup_line("B", 1), sight(8), "shot 4 0-00-00 90-00-00 1000"])
+    == ["4 reused number: line 7 overwrote point 8, carried through point 8"]
+}
