@@ -87,5 +87,16 @@ pub fn passed_through(number: PointNumber, causes: [Cause]) -> List<Cause> {
   first_of_each(causes, (a, b) => a.is_like(b)).map(cause => Cause { ..cause, through: number })
 }
 
-// A fault that comes through both the station and the backsight is one cause.
+// A fault that comes through both the station and the backsight is kept for the first that it fits.
 pub fn without_repeats(causes: [Cause]) -> List<Cause> { first_of_each(causes, (a, b) => a == b) }
+
+// The causes to give for a move. A fault is named once, even if it reached the plan by one route
+// and the elevation by another.
+pub fn Gap.account(self, causes: [Cause]) -> List<Cause> {
+  var named = List<Cause>()
+  for cause in @filter(causes) {
+    if not named.any(earlier => earlier.fault == cause.fault) { named.push(cause) }
+  }
+
+  named
+}

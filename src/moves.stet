@@ -42,7 +42,7 @@ fn move_of(number: PointNumber, old_point: OldPoint, survey: Survey) -> Move? {
   description = survey.points.get(number)?.description else old_point.description
 
   // At least half of any move is on the plan or in elevation, so this leaves it a cause.
-  causes = Gap.between(was, now, tolerance: smallest_move / 2.0).filter(old_point.causes)
+  causes = Gap.between(was, now, tolerance: smallest_move / 2.0).account(old_point.causes)
   Move { number, description, was, change, causes }
 }
 

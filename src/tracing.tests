@@ -178,3 +178,13 @@ test "a move that a short backsight magnifies from almost nothing still has its 
   expect causes_after(marks + [setup_line("B", 1), sight(8), "shot 4 0-00-00 90-00-00 1000"])
     == ["4 reused number: line 7 overwrote point 8, carried through point 8"]
 }
+
+// The correction leaves point 3 where it was on the plan, but raises it.
+test "a fault that comes by the station in elevation and by the backsight on the plan is one cause" {
+  book_lines: List<Text> = [shoot(4), setup_line("B", 3), sight(4), shoot(5)]
+  correction: List<Text> = ["control 9 1000 1200 51", "correct A on 9 azimuth 180-00-00 0-00-00"]
+  expect causes_after(book_lines + correction).filter(cause => cause.starts_with("5")) == [
+    "5 corrected station: setup A used the one first booked, carried through point 3",
+    "5 corrected direction: setup A used the one first booked, carried through point 4",
+  ]
+}
