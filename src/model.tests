@@ -1,8 +1,11 @@
 // Compares generated field books with a slow model, which has its own trigonometry and works each
-// point out afresh from the corrected setups. It shares no code with the program.
+// point out afresh from the corrected setups, and its causes from a full history. It shares no code
+// with the program.
+import random { Rng }
 import ./book
 import ./moves
 import ./replay { Replay }
+import ./report
 
 // With so few numbers, they're often reused or unknown. Points 0 and 1 begin as control.
 type Number = Int where 0 <= it <= 7
@@ -14,10 +17,10 @@ data Sight { number: Number, circle: Angle, tilt: Small, length: Small, target: 
 data Values { station: Number, height: Small?, target: Small?, aim: Aim? }
 
 type Action =
-  | control(Number, Small)
+  | control(Number, spot: Small, level: Small)
   | setup(Values, early: Sight?, first: Sight)
   | shot(Sight)
-  | correct(setup: u8, station: Number?, height: Small, target: Small?, aim: Aim?)
+  | correct(setup: u8, station: Number?, height: Small?, target: Small?, aim: Aim?)
 
 data Place { north: F64, east: F64, elevation: F64? }
 type Origin = known(Place) | seen(setup: Int, Sight)
@@ -25,18 +28,36 @@ type Origin = known(Place) | seen(setup: Int, Sight)
 // A point that was unknown when a setup named it stays unknown to that setup.
 data Stand { values: Values, knows_station: Bool, knows_backsight: Bool }
 
+// One of the old module's globals, and the line and the setup that gave it, if any did.
+data Global<T> { value: T, line: Int? = none, setup: Int? = none }
+
+// `occupied` and `sighted` are the writes that gave the station and the backsight.
+data Memory {
+  station: Global<Place> = Global { value: Place { north: 0.0, east: 0.0, elevation: 0.0 } },
+  zero: Global<F64> = Global { value: 0.0 },
+  height: Global<Int> = Global { value: 0 },
+  target: Global<Int> = Global { value: 0 },
+  occupied: Int? = none,
+  sighted: Int? = none,
+}
+
+// One time that the old module stored a point, and what it remembered then.
+data Write { number: Int, line: Int, place: Place, origin: Origin, memory: Memory }
+
 type Model {
   lines: List<Text> = [],
   stands: List<Stand> = [],
+  booked: List<Stand> = [],  // The same, with no corrections.
   origins: Map<Int, Origin> = Map(),
+  established_on: Map<Int, Int> = Map(),
   refused_lines: List<Int> = [],
   recomputed: List<List<Int>> = [],
   // The old module.
-  old_places: Map<Int, Place> = Map(),
-  old_station: Place = Place { north: 0.0, east: 0.0, elevation: 0.0 },
-  old_zero: F64 = 0.0,
-  old_height: Int = 0,
-  old_target: Int = 0,
+  writes: List<Write> = [],
+  last_writes: Map<Int, Int> = Map(),
+  memory: Memory = Memory {},
+  // Each write's causes, which are worked out once the book has ended.
+  explained: Map<(Int, Respect), List<Blame>> = Map(),
 }
 
 // The azimuth of the circle's zero, in radians.
@@ -76,13 +97,21 @@ fn Model.place(self, number: Int) -> Place? {
   match try @origins.get(number) {
     :known(place) => place
     :seen(setup, sight) => {
-      Stand { values, knows_station, knows_backsight } = @stands[setup]
-      station = if knows_station { try @place(values.station) } else { return none }
-      backsight: Place? = if knows_backsight { @place(try backsight_of(values.aim)) } else { none }
-      zero = try zero_of(station, try values.aim, backsight)
+      (station, values) = (try @station(setup), @stands[setup].values)
+      zero = try zero_of(station, try values.aim, @backsight(setup))
       radiate(station, zero, sight, values.height, sight.target else values.target)
     }
   }
+}
+
+fn Model.station(self, setup: Int) -> Place? {
+  stand = @stands[setup]
+  if stand.knows_station { @place(stand.values.station) } else { none }
+}
+
+fn Model.backsight(self, setup: Int) -> Place? {
+  stand = @stands[setup]
+  if stand.knows_backsight { @place(try backsight_of(stand.values.aim)) } else { none }
 }
 
 fn Model.depends(self, number: Int?, corrected: Int) -> Bool {
@@ -98,9 +127,19 @@ fn Model.knows(self, number: Int?) -> Bool { number is some(named) and @origins.
 fn Model.establish(edit self, number: Int, origin: Origin, is_allowed: Bool) {
   if is_allowed and not @origins.has(number) {
     @origins[number] = origin
+    @established_on[number] = @lines.size
   } else {
     @refused_lines.push(@lines.size)
   }
+}
+
+fn Model.write(edit self, number: Int, place: Place, origin: Origin) {
+  @last_writes[number] = @writes.size
+  @writes.push(Write { number, line: @lines.size, place, origin, memory: @memory })
+}
+
+fn Model.given<T>(self, take value: T) -> Global<T> {
+  Global { value, line: @lines.size, setup: @stands.size - 1 }
 }
 
 fn clause(word: Str, value: Int?) -> Text { value.map(number => " {word} {number}") else "" }
@@ -113,11 +152,11 @@ fn aim_words(aim: Aim?) -> Text {
   }
 }
 
-fn Model.control(edit self, number: Int, spot: Int) {
-  @lines.push("control {number} {spot * 100} {spot * spot} {spot}")
-  place = Place { north: F64(spot * 100), east: F64(spot * spot), elevation: F64(spot) }
+fn Model.control(edit self, number: Int, spot: Int, level: Int) {
+  @lines.push("control {number} {spot * 100} {spot * spot} {level}")
+  place = Place { north: F64(spot * 100), east: F64(spot * spot), elevation: F64(level) }
   @establish(number, :known(place), true)
-  @old_places[number] = place
+  @write(number, place, :known(place))
 }
 
 fn Model.shoot(edit self, sight: Sight) {
@@ -125,8 +164,12 @@ fn Model.shoot(edit self, sight: Sight) {
   @lines.push("shot {sight.number} {reading}{clause("target", sight.target)}")
   latest = @stands.size - 1
   @establish(sight.number, :seen(latest, sight), @stands[latest].values.aim is not none)
-  @old_target = sight.target else @old_target
-  @old_places[sight.number] = radiate(@old_station, @old_zero, sight, @old_height, @old_target)
+
+  // A shot's own target height isn't its setup's.
+  if sight.target is some(own) { @memory.target = Global { value: own, line: @lines.size } }
+  Memory { station, zero, height, target, .. } = @memory
+  place = radiate(station.value, zero.value, sight, height.value, target.value)
+  @write(sight.number, place, :seen(latest, sight))
 }
 
 fn Model.set_up(edit self, values: Values, early: Sight?) {
@@ -139,9 +182,14 @@ fn Model.set_up(edit self, values: Values, early: Sight?) {
     knows_backsight: false,
   })
 
-  @old_station = @old_places.get(values.station) else @old_station
-  @old_height = values.height else @old_height
-  @old_target = values.target else @old_target
+  @booked.push(@stands[@stands.size - 1])
+  if @last_writes.get(values.station) is some(at) {
+    @memory.station = @given(@writes[at].place)
+    @memory.occupied = at
+  }
+
+  if values.height is some(height) { @memory.height = @given(Int(height)) }
+  if values.target is some(target) { @memory.target = @given(Int(target)) }
   if early is some(sight) { @shoot(sight) }
 
   aim = values.aim else return
@@ -152,18 +200,23 @@ fn Model.set_up(edit self, values: Values, early: Sight?) {
     knows_backsight: @knows(backsight_of(aim)),
   }
 
-  @old_zero = zero_of(@old_station, aim, @old_places.get(backsight_of(aim) else -1)) else @old_zero
+  @booked[@stands.size - 1] = @stands[@stands.size - 1]
+  sighted = @last_writes.get(backsight_of(aim) else -1)
+  zero = zero_of(@memory.station.value, aim, sighted.map(at => @writes[at].place)) else return
+  @memory.zero = @given(zero)
+  @memory.sighted = sighted
 }
 
 fn Model.correct(
   edit self,
   setup: Int,
   station: Number?,
-  height: Small,
+  height: Small?,
   target: Small?,
   aim: Aim?,
 ) {
   changes = clause("on", station) + clause("height", height) + clause("target", target)
+  if changes.is_empty() and aim is none { return }  // There's no such line.
   @lines.push("correct S{setup}{changes}{aim_words(aim)}")
   for named in [station.map(number => Int(number)), backsight_of(aim)] {
     origin = @origins.get(named else continue)
@@ -177,7 +230,7 @@ fn Model.correct(
   @stands[setup] = Stand {
     values: Values {
       station: station else was.values.station,
-      height,
+      height: height else was.values.height,
       target: target else was.values.target,
       aim: aim else was.values.aim,
     },
@@ -190,12 +243,12 @@ fn Model.correct(
 
 fn modelled(actions: [Action]) -> Model {
   var model = Model {}
-  model.control(0, 1)
-  model.control(1, 2)
+  model.control(0, 1, 1)
+  model.control(1, 2, 2)
   model.set_up(Values { station: 0, height: 1, target: 2, aim: :backsight(1, 0) }, none)
   for action in actions {
     match action {
-      :control(number, spot) => model.control(number, spot)
+      :control(number, spot, level) => model.control(number, spot, level)
       :setup(values, early, first) => {
         model.set_up(values, early)
         model.shoot(first)
@@ -207,12 +260,135 @@ fn modelled(actions: [Action]) -> Model {
     }
   }
 
+  for at, write in copy model.writes {
+    for respect in Respect.all {
+      model.explained[(at, respect)] = model.blames(write, respect)
+    }
+  }
+
   model
 }
 
 fn distance(from: Place, to: Place) -> F64 {
   rise = if (from.elevation, to.elevation) is (some(low), some(high)) { high - low } else { 0.0 }
   (to.north - from.north).hypot(to.east - from.east).hypot(rise)
+}
+
+// The causes follow NOTES.md. They're worked out from what the old module remembered at each write,
+// once for the plan and once for elevation, where the program carries both along together.
+type Respect = plan | elevation
+
+// In order of nearness.
+type Route = own | station(Int) | backsight(Int)
+
+data Blame { kind: Text, detail: Text, route: Route = :own }
+
+const rounding = 1e-8
+
+fn is_off(was: Place, now: Place?, respect: Respect, by: F64 = rounding) -> Bool {
+  right = now else return true
+  match (respect, was.elevation, right.elevation) {
+    (:plan, _, _) => (right.north - was.north).hypot(right.east - was.east) > by
+    (:elevation, some(low), some(high)) => (high - low).abs() > by
+    (:elevation, _, _) => true
+  }
+}
+
+// Why a global was wrong, if it didn't come from another point.
+fn blame_for<T>(part: Str, used: Global<T>, setup: Int) -> Blame {
+  if used.setup == setup {
+    return Blame { kind: "corrected {part}", detail: "setup S{setup} used the one first booked" }
+  }
+
+  origin =
+    used.line.map(line => "the one from line {line}") else "the zero that the module starts with"
+  Blame { kind: "leftover {part}", detail: "setup S{setup} used {origin}" }
+}
+
+fn Model.nearest(self, write: Int?, respect: Respect, route: Route) -> List<Blame> {
+  all = @explained[(write else panic("the old module used a point"), respect)]
+  all.group_by(blame => copy blame.kind).map((_, like) => Blame { ..like[0], route })
+}
+
+fn Model.station_blames(self, setup: Int, memory: Memory, respect: Respect) -> List<Blame> {
+  if not is_off(memory.station.value, @station(setup), respect) { return [] }
+  (stand, booked) = (@stands[setup], @booked[setup])
+  is_as_booked =
+    stand.values.station == booked.values.station and stand.knows_station == booked.knows_station
+  if memory.station.setup == setup and is_as_booked {
+    @nearest(memory.occupied, respect, :station(stand.values.station))
+  } else {
+    [blame_for("station", memory.station, setup)]
+  }
+}
+
+fn Model.is_turned(self, setup: Int, used: F64) -> Bool {
+  (some(station), some(aim)) = (@station(setup), @stands[setup].values.aim) else return true
+  right = zero_of(station, aim, @backsight(setup)) else return true
+  (right.cos() - used.cos()).hypot(right.sin() - used.sin()) > rounding.to_radians()
+}
+
+fn Model.direction_blames(self, setup: Int, write: Write) -> List<Blame> {
+  Memory { zero, sighted, .. } = write.memory
+  is_established = @established_on.get(write.number) is some(line) and line <= write.line
+  if is_established and not @is_turned(setup, zero.value) { return [] }
+  own = blame_for("direction", zero, setup)
+  (stand, booked) = (@stands[setup], @booked[setup])
+  is_same_backsight = backsight_of(stand.values.aim) == backsight_of(booked.values.aim)
+    and stand.knows_backsight == booked.knows_backsight
+
+  if zero.setup != setup or not is_same_backsight { return [own] }
+  var blames: List<Blame> = if stand.values.aim == booked.values.aim { [] } else { [own] }
+  if sighted is some(at) and is_off(@writes[at].place, @backsight(setup), :plan) {
+    blames += @nearest(at, :plan, :backsight(@writes[at].number))
+  }
+
+  blames
+}
+
+fn Model.blames(self, write: Write, respect: Respect) -> List<Blame> {
+  var blames = List<Blame>()
+  if @established_on.get(write.number) is some(line) and line < write.line {
+    detail = "line {write.line} overwrote point {write.number}"
+    blames.push(Blame { kind: "reused number", detail })
+  }
+
+  :seen(setup, sight) = write.origin else return blames
+  (memory, values) = (write.memory, @stands[setup].values)
+  blames += @station_blames(setup, memory, respect)
+  if respect is :plan {
+    blames += @direction_blames(setup, write)
+  } else {
+    for (part, used, right) in [
+      ("instrument height", memory.height, values.height),
+      ("target height", memory.target, sight.target else values.target),
+    ] {
+      if right != used.value { blames.push(blame_for(part, used, setup)) }
+    }
+  }
+
+  blames.sorted_by(nearness)
+}
+
+fn nearness(blame: Blame) -> Int {
+  match blame.route {
+    :own => 0
+    :station(_) => 1
+    :backsight(_) => 2
+  }
+}
+
+// As the report words them, with each fault once.
+fn Model.causes(self, write: Write) -> List<Text> {
+  now = @place(write.number)
+  moved = Respect.all.filter(respect => is_off(write.place, now, respect, by: 0.00025))
+  blames = moved.flat_map(respect => @blames(write, respect)).sorted_by(nearness)
+  blames.group_by(blame => "{blame.kind}: {blame.detail}").map((fault, routes) => {
+    match routes[0].route {
+      :own => fault
+      :station(number) | :backsight(number) => "{fault}, carried through point {number}"
+    }
+  })
 }
 
 fn check(actions: [Action]) {
@@ -224,8 +400,9 @@ fn check(actions: [Action]) {
     == model.recomputed
 
   comparison = moves.compare(lines, replay.survey)
-  expect comparison.point_count == model.old_places.size
-  for number, was in model.old_places {
+  expect comparison.point_count == model.last_writes.size
+  for number, at in model.last_writes {
+    was = model.writes[at].place
     (expected, found) = (model.place(number), replay.survey.position(number))
     expect (found is none) == (expected is none)
     if (expected, found) is (some(place), some(position)) {
@@ -240,6 +417,9 @@ fn check(actions: [Action]) {
     expect (listed is none) == agrees
     move = listed else continue
     expect not move.causes.is_empty()
+    causes = move.causes.map(cause => report.describe_cause(replay.survey, cause))
+    expect causes.sorted() == model.causes(model.writes[at]).sorted()
+    expect move.causes.map(cause => cause.through is not none).is_sorted()
     match move.change {
       :refused => expect not model.origins.has(number)
       :held => expect model.origins.has(number) and expected is none
@@ -266,4 +446,60 @@ test "a disturbed traverse agrees with the model" (
   }
 
   check(actions + last)
+}
+
+// Generated values seldom make two faults meet, cancel or come to the right value. So these books
+// are drawn from a few values, and each setup mostly stands on the shot before.
+fn pick<T: Copy>(edit rng: Rng, choices: [T]) -> T { choices[rng.below(choices.size)] }
+
+fn mostly<T: Copy>(edit rng: Rng, usual: T, odd: T) -> T {
+  if rng.below(5) == 0 { odd } else { usual }
+}
+
+fn any_height(edit rng: Rng) -> Small? { pick<Small?>(edit rng, [none, 1, 2, 3]) }
+
+fn any_aim(edit rng: Rng, below: Int) -> Aim {
+  (number, circle) = (rng.below(below), pick(edit rng, [0, 0, 90]))
+  pick<Aim>(edit rng, [:backsight(number, circle), :azimuth(circle, circle), :azimuth(270, circle)])
+}
+
+fn any_sight(edit rng: Rng, number: Number) -> Sight {
+  (circle, target) = (pick(edit rng, [0, 90, 200]), any_height(edit rng))
+  Sight { number, circle, tilt: 1, length: 1, target: mostly(edit rng, none, target) }
+}
+
+fn crowded_book(edit rng: Rng) -> List<Action> {
+  var actions: List<Action> = [:shot(any_sight(edit rng, 2))]
+  for station in 2..7 {
+    usual = Values { station, height: 1, target: 2, aim: any_aim(edit rng, below: station) }
+    odd = pick(edit rng, [
+      Values { ..usual, station: rng.below(8) },
+      Values { ..usual, height: none },
+      Values { ..usual, target: none },
+      Values { ..usual, aim: none },
+      Values { ..usual, aim: :backsight(rng.below(8), 0) },
+    ])
+
+    stray = any_sight(edit rng, rng.below(8))
+    early = mostly<Sight?>(edit rng, none, stray)
+    actions.push(:setup(mostly(edit rng, usual, odd), early, any_sight(edit rng, station + 1)))
+    for _ in 0..rng.below(4) {
+      setup = u8(rng.below(station))
+      actions.push(pick<Action>(edit rng, [
+        :control(rng.below(8), 1 + rng.below(2), 1 + rng.below(2)),
+        :shot(any_sight(edit rng, rng.below(8))),
+        :correct(setup, rng.below(8), none, none, none),
+        :correct(setup, none, any_height(edit rng), any_height(edit rng), none),
+        :correct(setup, none, none, none, any_aim(edit rng, below: 8)),
+      ]))
+    }
+  }
+
+  actions
+}
+
+test "a crowded traverse agrees with the model" (seed: u64) {
+  set_time_limit(120s)
+  var rng = random.new(seed)
+  for _ in 0..20 { check(crowded_book(edit rng)) }
 }
