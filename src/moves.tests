@@ -1,0 +1,97 @@
+// Plants one mistake in a sound traverse, so the right cause is known without any rule for tracing.
+import ./book
+import ./replay { Replay }
+import ./report
+
+type Turn = Int where 150 <= it <= 210
+type SetupIndex = Int where 1 <= it <= 4
+
+// A leg that's rebooked gets a correction that changes nothing.
+data Leg { turn: Turn, has_backsight: Bool, is_rebooked: Bool }
+
+table Plant       | cause: Str {
+  wrong_station   | "corrected station"
+  wrong_direction | "corrected direction"
+  wrong_height    | "corrected instrument height"
+  wrong_target    | "corrected target height"
+  no_station      | "leftover station"
+  no_direction    | "leftover direction"
+  no_height       | "leftover instrument height"
+  no_target       | "leftover target height"
+  reused_number   | "reused number"
+}
+
+const marks = "control 0 0 0 5\ncontrol 1 50 1 6\ncontrol 2 100 0 7\ncontrol 99 -900 700 8\n"
+
+// Setup N stands on point N + 2, may sight point N, and shoots point N + 3.
+fn leg_text(index: Int, leg: Leg, plant: Plant?) -> Text {
+  var station = " on {index + 2}", height = " height 1.{index}", target = " target 2.{index}"
+  var direction = if leg.has_backsight {
+    "backsight {index} {index}-00-00"
+  } else {
+    "azimuth 170-00-00 {index}-00-00"
+  }
+
+  right = "correct S{index}{station}{height}{target} {direction}"
+  var after: Text = if plant is none { "" } else { right }
+  match plant {
+    some(:wrong_station) => station = " on 99"
+    some(:wrong_direction) => direction = "azimuth 5-00-00 0-00-00"
+    some(:wrong_height) => height = " height 9"
+    some(:wrong_target) => target = " target 9"
+    some(:no_station) => station = " on 77"
+    some(:no_direction) => direction = "backsight 77 0-00-00"
+    some(:no_height) => height = ""
+    some(:no_target) => target = ""
+    some(:reused_number) => after = "control {index + 3} 800 -600 9"
+    none => {}
+  }
+
+  if leg.is_rebooked {
+    same = if leg.has_backsight { "" } else { " azimuth 10-00-00 {index + 200}-00-00" }
+    after += "\ncorrect S{index} height 1.{index}{same}"
+  }
+
+  // Equal legs could double back onto a backsight, and that would be a second fault.
+  shot = "shot {index + 3} {leg.turn}-00-30 88-00-00 {40 + index}"
+  "setup S{index}{station}{height}{target}\n{direction}\n{shot}\n{after}\n"
+}
+
+fn traverse(legs: [Leg], at: Int, plant: Plant?) -> List<Line> {
+  var text = copy marks
+  for index, leg in legs {
+    text += leg_text(index, leg, if index == at { plant } else { none })
+  }
+
+  book.parse(text)
+}
+
+test "one mistake moves the points after it, and is the only cause of each" (
+  legs: [Leg; 6],
+  at: SetupIndex,
+) {
+  for plant in Plant.all {
+    lines = traverse(legs, at, plant)
+    reduced = Replay.of(lines).survey
+    moves = compare(lines, reduced).moves
+    expect moves.map(move => Int(move.number))
+      == [3, 4, 5, 6, 7, 8].filter(number => number >= at + 3)
+    for move in moves {
+      expect move.causes.size == 1
+      text = report.describe_cause(reduced, move.causes[0])
+      expect text.starts_with(plant.cause)
+      expect text.contains(
+        if plant is :reused_number { "overwrote point {at + 3}" } else { "setup S{at} " }
+      )
+      expect text.contains("carried") == (move.number > at + 3)
+    }
+  }
+}
+
+test "a book with no mistake has the old module's coordinates, to the last bit" (legs: [Leg; 6]) {
+  lines = traverse(legs.map(leg => Leg { ..leg, is_rebooked: false }), 0, none)
+  reduced = Replay.of(lines).survey
+  old_points = tracing.old_points(lines, reduced, rounding)
+  expect old_points.size == 10
+  for number, old_point in old_points { expect reduced.position(number) == old_point.position }
+}
