@@ -3,7 +3,9 @@
 // with the program.
 import random { Rng }
 import ./book
+import ./coordinates
 import ./moves
+import ./notices
 import ./replay { Replay }
 import ./report
 
@@ -47,11 +49,14 @@ data Write { number: Int, line: Int, place: Place, origin: Origin, memory: Memor
 type Model {
   lines: List<Text> = [],
   stands: List<Stand> = [],
+  setup_lines: List<Int> = [],
   booked: List<Stand> = [],  // The same, with no corrections.
   origins: Map<Int, Origin> = Map(),
   established_on: Map<Int, Int> = Map(),
   refused_lines: List<Int> = [],
   recomputed: List<List<Int>> = [],
+  corrected_lines: List<Int> = [],
+  largest_moves: List<F64?> = [],
   // The old module.
   writes: List<Write> = [],
   last_writes: Map<Int, Int> = Map(),
@@ -175,6 +180,7 @@ fn Model.shoot(edit self, sight: Sight) {
 fn Model.set_up(edit self, values: Values, early: Sight?) {
   heights = clause("height", values.height) + clause("target", values.target)
   @lines.push("setup S{@stands.size} on {values.station}{heights}")
+  @setup_lines.push(@lines.size)
   knows_station = @knows(values.station)
   @stands.push(Stand {
     values: Values { ..values, aim: none },
@@ -226,6 +232,10 @@ fn Model.correct(
     }
   }
 
+  placed = @origins.keys()
+    .filter(number => @depends(number, setup))
+    .filter_map(number => { (number, try @place(number)) })
+
   was = @stands[setup]
   @stands[setup] = Stand {
     values: Values {
@@ -239,6 +249,9 @@ fn Model.correct(
   }
 
   @recomputed.push(@origins.keys().filter(number => @depends(number, setup)))
+  @corrected_lines.push(@lines.size)
+  distances = placed.filter_map(((number, place)) => distance(place, try @place(number)))
+  @largest_moves.push(distances.max_by(length => length))
 }
 
 fn modelled(actions: [Action]) -> Model {
@@ -391,6 +404,41 @@ fn Model.causes(self, write: Write) -> List<Text> {
   })
 }
 
+fn check_notices(model: Model, replay: Replay) {
+  var problem_lines = copy model.refused_lines
+  for number, origin in model.origins {
+    if origin is :seen(setup, _) and model.place(number) is none {
+      problem_lines.push_unique(model.setup_lines[setup])
+    }
+  }
+
+  expected =
+    problem_lines.map(line => (line, true)) + model.corrected_lines.map(line => (line, false))
+  expect notices.list(replay).map(notice => (notice.line, notice.is_problem)) == expected.sorted()
+  for at, corrected in replay.corrected {
+    expect is_near(corrected.furthest?.1, model.largest_moves[at], 1e-6)
+  }
+}
+
+fn is_near(found: F64?, expected: F64?, tolerance: F64) -> Bool {
+  (some(a), some(b)) = (found, expected) else return found is none and expected is none
+  (a - b).abs() <= tolerance
+}
+
+fn check_csv(model: Model, csv: Str) {
+  placed = model.origins.keys().sorted().filter_map(number => (number, try model.place(number)))
+  rows = csv.lines()[1..]
+  expect rows.size == placed.size
+  for at, (number, place) in placed {
+    cells = rows[at].split(',').list()
+    expect cells[0].to_int() == number
+    for column, length in [some(place.north), some(place.east), place.elevation] {
+      // It's rounded to thousandths.
+      expect is_near(cells[column + 1].to_float(), length, 0.000501)
+    }
+  }
+}
+
 fn check(actions: [Action]) {
   model = modelled(actions)
   lines = book.parse(model.lines.join("\n"))
@@ -399,8 +447,13 @@ fn check(actions: [Action]) {
   expect replay.corrected.map(each_one => each_one.recomputed.map(number => Int(number)))
     == model.recomputed
 
+  check_notices(model, replay)
+  check_csv(model, coordinates.to_csv(replay.survey))
+
   comparison = moves.compare(lines, replay.survey)
   expect comparison.point_count == model.last_writes.size
+  numbers = comparison.moves.map(move => move.number)
+  expect numbers == Set.of(numbers).keys().sorted()
   for number, at in model.last_writes {
     was = model.writes[at].place
     (expected, found) = (model.place(number), replay.survey.position(number))
