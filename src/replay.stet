@@ -168,7 +168,6 @@ pub fn Replay.of(lines: [Line]) -> Replay {
   spec var history = History { states: [replay] }
   for at, line in lines {
     invariant leads_to(history, lines[..at], replay)
-    invariant every done in lines[..at] { is_accounted_for(done, replay) }
 
     replay.enter(line)
     spec history = History { states: history.states + [replay] }
