@@ -2,9 +2,13 @@
 // Each of its globals is compared with the survey's setup as that stands after all corrections.
 import ./book { Direction, Line, SetupStart, Shot }
 import ./faults { Cause, Gap, Part }
-import ./measures { Length, PointNumber, Position }
+import ./measures { Length, PointNumber, Position, Shift }
 import ./old_module { OldModule, Step }
 import ./survey { Mark, Setup, Survey }
+import ./trigonometry { Frame }
+
+// As in legacy/cogo.c, a shorter backsight gives no direction.
+const shortest_sight = 0.0005
 
 // A point as the old module last stored it. The nearest causes come first.
 pub data OldPoint { position: Position, description: Text, causes: List<Cause> }
@@ -41,6 +45,20 @@ fn is_as_booked(survey: Survey, mark: Mark, booked: PointNumber, line: Int) -> B
   mark.number == booked and (mark.source is none or survey.points[booked].line < line)
 }
 
+// Where the circle reads zero. No coordinates come from this, so it isn't worth a call to the C
+// code.
+fn zero_azimuth_of(known: Frame?) -> F64? {
+  frame = try known
+  match frame.aim {
+    :along(azimuth) => azimuth - frame.circle
+    :toward(backsight) => {
+      sight = Shift.between(frame.station, backsight)
+      if sight.north.hypot(sight.east) < shortest_sight { return none }
+      sight.east.atan2(sight.north).to_degrees() - frame.circle
+    }
+  }
+}
+
 fn Trace.begin_setup(edit self, survey: Survey, line: Int, start: SetupStart, step: Step) {
   station = survey.setups[@setup].placement.station
   gap = Gap.between(step.station, survey.position_of(station), @tolerance)
@@ -53,7 +71,7 @@ fn Trace.begin_setup(edit self, survey: Survey, line: Int, start: SetupStart, st
   }
 
   @direction_causes = [@leftover(:direction)]
-  @zero_azimuth = survey.setups[@setup].shots.zero_azimuth()
+  @zero_azimuth = zero_azimuth_of(survey.setups[@setup].shots.frame)
   if not step.was_ignored { @set_on[:station] = line }
   if start.height is not none { @set_on[:height] = line }
   if start.target is not none { @set_on[:target] = line }

@@ -27,11 +27,3 @@ static PositionListOrNone trigonometry_reduce(Frame frame, ObservationList obser
   pthread_mutex_unlock(&globals_lock);
   return (PositionListOrNone){has_direction, positions};
 }
-
-static F64OrNone trigonometry_zero_azimuth(Frame frame) {
-  pthread_mutex_lock(&globals_lock);
-  bool has_direction = set_up(frame);
-  F64OrNone azimuth = {has_direction, cogo_reference};
-  pthread_mutex_unlock(&globals_lock);
-  return azimuth;
-}

@@ -11,9 +11,6 @@ pub port Trigonometry {
   // Returns none if the aim is straight above or below the station, and so gives no direction.
   reduce(frame: Frame, observations: [Observation]) readonly -> List<Position>?
     guarded claim if result is some(positions) { positions.size == observations.size }
-
-  // The azimuth at which the circle reads zero, give or take a turn. It's none when reduce's is.
-  zero_azimuth(frame: Frame) readonly -> F64?
 }
 
 // One setup's observations, and their positions in its frame.
@@ -65,8 +62,6 @@ pub fn Reduction.locate(self, observation: Observation) -> Position? {
 
   positions_in(@frame, [observation])[0]
 }
-
-pub fn Reduction.zero_azimuth(self) -> F64? { Trigonometry.zero_azimuth(try @frame) }
 
 pub fn Reduction.add(edit self, observation: Observation) {
   claim identical(@observations, old @observations + [observation])
