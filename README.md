@@ -37,18 +37,27 @@ Each setup has one `backsight` or `azimuth` line, which gives its reference dire
 
 ## What's proved
 
-These hold for the survey that's built from a book's lines, whatever the C code returns.
+The proofs start from a book's lines once they've been read, and stop before anything is worded or printed. They hold whatever the C code returns, and don't rule out a crash.
 
+- The survey is what the lines do, each once and in order. A line changes only its own point or setup, apart from what a correction recomputes.
 - No line but a correction moves or replaces an established point.
-- A shot is refused, and changes nothing, exactly when its setup has no reference direction or its number is taken.
-- A new setup starts with no direction, and with only the heights on its own line.
-- After every line, each setup's shots have been reduced with that setup's own heights and direction, from where its station and backsight now are.
-- A correction sets the values that it gives. The points listed as recomputed are exactly those that depend on the setup, through stations and backsights, and all other setups' shots are untouched. A refused correction changes nothing, and no setup can come to depend on itself.
+- A shot is refused, and changes nothing, exactly when its setup has no reference direction or its number is taken. A control point is refused exactly when its number is taken.
+- Every refusal gets a notice with its line number, and the exit code then isn't 0. So each point in the book keeps its number, or is reported.
+- A new setup starts with no direction, and with only the heights on its own line. It then gets just the direction and circle reading that were booked for it.
+- A station or a backsight is the point that had its number when it was named, in the setup or in a correction. If there was none, nothing stands in for it.
+- After every line, each shot's position is the C code's answer for that shot's own observation, with its setup's own heights and direction, from where the station and backsight now are. A shot is held only if one of those two has no position, or the C code finds no direction.
+- A correction sets the values that it gives, and no others. The points recorded as recomputed are exactly those that depend on that setup, through stations and backsights, and no other point moves. A correction is refused, and changes nothing, exactly when it names a point that's unknown, or was shot from that setup or a later one.
+- Of the old module's points, `compare` lists exactly those that have no position, have no elevation or are 0.0005 or more away, each with the shift between its own two positions. Finding the old positions and working out a shift are only tested.
 
 ## What's only tested
 
-Reading the book, looking up a point's position, all of the C code, finding the moves and their causes, and printing. Generated books are compared with a model that has its own trigonometry, for coordinates, refusals, recomputed points, which points are listed and their distances. The model checks that each has a cause, and examples check that it's the right one. The C code's answers are checked on every call for their count and for finite numbers.
+Reading the book, all of the C code, following the old module, the causes, the notices of held setups, a correction's largest move, and all wording and printing.
+
+- Generated books are compared with a model that has its own trigonometry (src/model.tests), for coordinates, the CSV, refusals, recomputed points, which lines get a notice, which points are listed and their distances. Each point's causes have to be the model's, word for word, with none added or missing.
+- That model follows the rules for causes in NOTES.md. So src/moves.tests also plants one mistake of each kind in a sound traverse, and expects it to be the only cause of every move. With no mistake, the coordinates have to be the old module's exactly.
+
+The C code's answers are checked on every call for their count, and their positions for finite numbers.
 
 ## Where things are
 
-legacy/ has the old module, which runs in a sandbox. src/old_module.c replays a book through it, and src/trigonometry.c borrows its arithmetic. src/survey.stet has the rules, and src/tracing.stet finds the causes.
+legacy/ has the old module, which runs in a sandbox. src/old_module.c replays a book through it, and src/trigonometry.c borrows its arithmetic. src/survey.stet has the rules, src/replay.stet applies them to a book, and src/tracing.stet finds the causes.
