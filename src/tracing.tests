@@ -173,6 +173,16 @@ test "faults that cancel aren't passed on" {
     == ["4 corrected instrument height: setup B used the one first booked"]
 }
 
+test "heights that cancel in one setup aren't blamed, and don't hide an earlier fault" {
+  on_3 = [setup_line("B", 3), sight(1), shoot(4), "correct B height 1.6 target 2.1"]
+  on_4 = [setup_line("C", 4), sight(3), shoot(5)]
+  expect causes_after(on_3[..] + on_4 + ["correct A height 2.5"]) == [
+    "3 corrected instrument height: setup A used the one first booked",
+    "4 corrected instrument height: setup A used the one first booked, carried through point 3",
+    "5 corrected instrument height: setup A used the one first booked, carried through point 4",
+  ]
+}
+
 test "a move that a short backsight magnifies from almost nothing still has its cause" {
   marks: List<Text> = ["control 8 1000.001 1000 50", "control 8 1000.001 1000.000000005 50"]
   expect causes_after(marks + [setup_line("B", 1), sight(8), "shot 4 0-00-00 90-00-00 1000"])
