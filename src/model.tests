@@ -359,6 +359,9 @@ fn Model.direction_blames(self, setup: Int, write: Write) -> List<Blame> {
   blames
 }
 
+// What a setup's two heights add to an elevation.
+fn rise_of(height: Int?, target: Int?) -> Int? { (try height) - (try target) }
+
 fn Model.blames(self, write: Write, respect: Respect) -> List<Blame> {
   var blames = List<Blame>()
   if @established_on.get(write.number) is some(line) and line < write.line {
@@ -368,13 +371,14 @@ fn Model.blames(self, write: Write, respect: Respect) -> List<Blame> {
 
   :seen(setup, sight) = write.origin else return blames
   (memory, values) = (write.memory, @stands[setup].values)
+  target = sight.target else values.target
   blames += @station_blames(setup, memory, respect)
   if respect is :plan {
     blames += @direction_blames(setup, write)
-  } else {
+  } else if rise_of(values.height, target) != memory.height.value - memory.target.value {
     for (part, used, right) in [
       ("instrument height", memory.height, values.height),
-      ("target height", memory.target, sight.target else values.target),
+      ("target height", memory.target, target),
     ] {
       if right != used.value { blames.push(blame_for(part, used, setup)) }
     }

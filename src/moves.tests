@@ -6,8 +6,15 @@ import ./report
 type Turn = Int where 150 <= it <= 210
 type SetupIndex = Int where 1 <= it <= 4
 
-// A leg that's rebooked gets a correction that changes nothing.
-data Leg { turn: Turn, has_backsight: Bool, is_rebooked: Bool }
+// Something that looks like a fault, but moves no point.
+type Decoy =
+  | rebooked          // A correction gives the same height and direction.
+  | raised(Tenths)    // A correction raises the instrument and the target alike.
+  | leftover_heights  // Neither height is booked, and the last setup's are out by the same amount.
+
+type Tenths = Int where 1 <= it <= 9
+
+data Leg { turn: Turn, has_backsight: Bool, decoy: Decoy? }
 
 table Plant       | cause: Str {
   wrong_station   | "corrected station"
@@ -47,9 +54,18 @@ fn leg_text(index: Int, leg: Leg, plant: Plant?) -> Text {
     none => {}
   }
 
-  if leg.is_rebooked {
-    same = if leg.has_backsight { "" } else { " azimuth 10-00-00 {index + 200}-00-00" }
-    after += "\ncorrect S{index} height 1.{index}{same}"
+  match leg.decoy {
+    some(:rebooked) => {
+      same = if leg.has_backsight { "" } else { " azimuth 10-00-00 {index + 200}-00-00" }
+      after += "\ncorrect S{index} height 1.{index}{same}"
+    }
+    some(:raised(tenths)) => after += "\ncorrect S{index} height 11.{tenths} target 12.{tenths}"
+    some(:leftover_heights) => {
+      after += "\ncorrect S{index}{height}{target}"
+      height = ""
+      target = ""
+    }
+    none => {}
   }
 
   // Equal legs could double back onto a backsight, and that would be a second fault.
@@ -57,10 +73,20 @@ fn leg_text(index: Int, leg: Leg, plant: Plant?) -> Text {
   "setup S{index}{station}{height}{target}\n{direction}\n{shot}\n{after}\n"
 }
 
+// Heights cancel only where both are sound, so these decoys would be real faults by the mistake.
+fn is_harmless(decoy: Decoy?, index: Int, at: Int) -> Bool {
+  match decoy {
+    some(:raised(_)) => index != at
+    some(:leftover_heights) => index != 0 and index != at and index != at + 1
+    else => true
+  }
+}
+
 fn traverse(legs: [Leg], at: Int, plant: Plant?) -> List<Line> {
   var text = copy marks
   for index, leg in legs {
-    text += leg_text(index, leg, if index == at { plant } else { none })
+    decoy = if is_harmless(leg.decoy, index, at) { leg.decoy } else { none }
+    text += leg_text(index, Leg { ..leg, decoy }, if index == at { plant } else { none })
   }
 
   book.parse(text)
@@ -89,7 +115,7 @@ test "one mistake moves the points after it, and is the only cause of each" (
 }
 
 test "a book with no mistake has the old module's coordinates, to the last bit" (legs: [Leg; 6]) {
-  lines = traverse(legs.map(leg => Leg { ..leg, is_rebooked: false }), 0, none)
+  lines = traverse(legs.map(leg => Leg { ..leg, decoy: none }), 0, none)
   reduced = Replay.of(lines).survey
   old_points = tracing.old_points(lines, reduced, rounding)
   expect old_points.size == 10
