@@ -2,7 +2,7 @@
 // Each of its globals is compared with the survey's setup as that stands after all corrections.
 import ./book { Direction, Line, SetupStart, Shot }
 import ./faults { Cause, Gap, Part }
-import ./measures { Length, PointNumber, Position, Shift }
+import ./measures { PointNumber, Position, Shift }
 import ./old_module { OldModule, Step }
 import ./survey { Mark, Setup, Survey }
 import ./trigonometry { Frame }
@@ -89,15 +89,23 @@ fn Trace.orient(edit self, survey: Survey, line: Int, booked: Direction) {
   }
 }
 
-fn Trace.height_causes(
-  self,
-  setup: Setup,
-  part: Part,
-  used: Length,
-  right: Length?,
-) -> List<Cause> {
-  if right == used { return [] }
-  [if @set_on.get(part) == setup.line { @corrected(part) } else { @leftover(part) }]
+fn Trace.wrong_height(self, setup: Setup, part: Part) -> Cause {
+  if @set_on.get(part) == setup.line { @corrected(part) } else { @leftover(part) }
+}
+
+// An elevation takes only the difference of the two heights, so they can be wrong and move nothing.
+fn Trace.height_causes(self, setup: Setup, shot: Shot, step: Step) -> List<Cause> {
+  height = setup.placement.height
+  target = shot.observation.target else setup.placement.target
+  if (height, target) is (some(up), some(down))
+      and ((up - down) - (step.height - step.target)).abs() < @tolerance {
+    return []
+  }
+
+  var causes = List<Cause>()
+  if height != step.height { causes.push(@wrong_height(setup, :height)) }
+  if target != step.target { causes.push(@wrong_height(setup, :target)) }
+  causes
 }
 
 // In degrees, the short way round.
@@ -111,12 +119,9 @@ fn Trace.turn_causes(self, survey: Survey, line: Int, shot: Shot, step: Step) ->
 }
 
 fn Trace.shot_causes(self, survey: Survey, line: Int, shot: Shot, step: Step) -> List<Cause> {
-  setup = survey.setups[@setup]
-  target = shot.observation.target else setup.placement.target
   causes = @station_causes
     + @turn_causes(survey, line, shot, step)
-    + @height_causes(setup, :height, step.height, setup.placement.height)
-    + @height_causes(setup, :target, step.target, target)
+    + @height_causes(survey.setups[@setup], shot, step)
 
   faults.without_repeats(causes.sorted_by(cause => cause.through is not none))
 }
