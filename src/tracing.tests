@@ -183,6 +183,17 @@ test "heights that cancel in one setup aren't blamed, and don't hide an earlier 
   ]
 }
 
+test "a shot that's entered twice isn't blamed, and doesn't hide an earlier reuse" {
+  on_3 = [setup_line("B", 3), sight(1), shoot(4), shoot(4)]
+  on_4 = [setup_line("C", 4), sight(3), shoot(5)]
+  overwrite: List<Text> = ["control 3 1000 1150 49.5"]
+  expect causes_after(overwrite + on_3 + on_4) == [
+    "3 reused number: line 6 overwrote point 3",
+    "4 reused number: line 6 overwrote point 3, carried through point 3",
+    "5 reused number: line 6 overwrote point 3, carried through point 4",
+  ]
+}
+
 test "a move that a short backsight magnifies from almost nothing still has its cause" {
   marks: List<Text> = ["control 8 1000.001 1000 50", "control 8 1000.001 1000.000000005 50"]
   expect causes_after(marks + [setup_line("B", 1), sight(8), "shot 4 0-00-00 90-00-00 1000"])
