@@ -98,8 +98,10 @@ fn backsight_of(aim: Aim?) -> Int? {
   if aim is some(:backsight(number, _)) { number } else { none }
 }
 
-fn Model.place(self, number: Int) -> Place? {
-  match try @origins.get(number) {
+fn Model.place(self, number: Int) -> Place? { @locate(try @origins.get(number)) }
+
+fn Model.locate(self, origin: Origin) -> Place? {
+  match origin {
     :known(place) => place
     :seen(setup, sight) => {
       (station, values) = (try @station(setup), @stands[setup].values)
@@ -364,7 +366,9 @@ fn rise_of(height: Int?, target: Int?) -> Int? { (try height) - (try target) }
 
 fn Model.blames(self, write: Write, respect: Respect) -> List<Blame> {
   var blames = List<Blame>()
-  if @established_on.get(write.number) is some(line) and line < write.line {
+  misses =
+    @locate(write.origin).map(place => is_off(place, @place(write.number), respect)) else true
+  if @established_on.get(write.number) is some(line) and line < write.line and misses {
     detail = "line {write.line} overwrote point {write.number}"
     blames.push(Blame { kind: "reused number", detail })
   }

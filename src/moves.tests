@@ -11,6 +11,7 @@ type Decoy =
   | rebooked          // A correction gives the same height and direction.
   | raised(Tenths)    // A correction raises the instrument and the target alike.
   | leftover_heights  // Neither height is booked, and the last setup's are out by the same amount.
+  | repeated_shot     // The shot's line is entered twice.
 
 type Tenths = Int where 1 <= it <= 9
 
@@ -54,6 +55,8 @@ fn leg_text(index: Int, leg: Leg, plant: Plant?) -> Text {
     none => {}
   }
 
+  // Equal legs could double back onto a backsight, and that would be a second fault.
+  var shot = "shot {index + 3} {leg.turn}-00-30 88-00-00 {40 + index}"
   match leg.decoy {
     some(:rebooked) => {
       same = if leg.has_backsight { "" } else { " azimuth 10-00-00 {index + 200}-00-00" }
@@ -65,11 +68,10 @@ fn leg_text(index: Int, leg: Leg, plant: Plant?) -> Text {
       height = ""
       target = ""
     }
+    some(:repeated_shot) => shot = "{shot}\n{shot}"
     none => {}
   }
 
-  // Equal legs could double back onto a backsight, and that would be a second fault.
-  shot = "shot {index + 3} {leg.turn}-00-30 88-00-00 {40 + index}"
   "setup S{index}{station}{height}{target}\n{direction}\n{shot}\n{after}\n"
 }
 
