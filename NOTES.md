@@ -20,7 +20,7 @@
 - A station or a backsight has to be known at the line that names it. If it's entered later as a control point, a `correct` line ties the setup to it.
 - A backsight within 0.0005 of the station, on the plan, gives no direction, so its shots are held.
 - A point is listed if it moves by 0.0005 or more, or has no position or no elevation. A distance is in three dimensions if both ends have an elevation, and otherwise on the plan.
-- The miss of a reused number is measured after all of the book's corrections.
+- The miss of a reused number is measured after all of the book's corrections. The reuse is a cause on the plan or in elevation only if it misses there, or if that can't be measured.
 - A point's causes are its own setup's, and then the nearest of each kind that came through its station and through its backsight. Each is the old module's fault at the shot that it stored last, and is named once. The plan and the elevation are traced apart, so a station that's only higher isn't blamed for a turn.
 - A station, direction or height that comes to the right one isn't a cause, and nor are instrument and target heights that are out by the same amount. Faults that cancel at a point aren't passed on. Positions and directions within 0.00000001 (of a unit or a degree) count as the same, unless that would leave a move with no cause. A direction is still blamed if its shot is refused for want of one, or its setup is held.
 - A line that can't be understood stops the run with no report, since later shots could end up on the wrong setup. So do a repeated setup name, a correction of a setup that hasn't begun, a second direction in one setup, and a shot or a direction before any setup.

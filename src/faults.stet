@@ -40,8 +40,10 @@ fn Fault.is_like(self, other: Fault) -> Bool {
 // The respects in which the old module's position isn't the survey's.
 pub data Gap { in_plan: Bool, in_elevation: Bool }
 
-pub fn Gap.between(was: Position, now: Position?, tolerance: F64) -> Gap {
-  shift = Shift.between(was, now else return Gap { in_plan: true, in_elevation: true })
+// What can't be measured counts as a gap.
+pub fn Gap.between(was: Position?, now: Position?, tolerance: F64) -> Gap {
+  (some(from), some(to)) = (was, now) else return Gap { in_plan: true, in_elevation: true }
+  shift = Shift.between(from, to)
   Gap {
     in_plan: shift.north.hypot(shift.east) > tolerance,
     in_elevation: shift.up.map(rise => rise.abs() > tolerance) else true,

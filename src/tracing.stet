@@ -126,10 +126,20 @@ fn Trace.shot_causes(self, survey: Survey, line: Int, shot: Shot, step: Step) ->
   faults.without_repeats(causes.sorted_by(cause => cause.through is not none))
 }
 
-fn Trace.store(edit self, survey: Survey, line: Int, number: PointNumber, take point: OldPoint) {
+// `locate` gives where the survey would have put this line's point. A reused number accounts only
+// for how that misses the established point, and the line's own causes account for the rest.
+fn Trace.store(
+  edit self,
+  survey: Survey,
+  line: Int,
+  number: PointNumber,
+  take point: OldPoint,
+  locate: fn() -> Position?,
+) {
   var stored = point
   if survey.points.get(number) is some(established) and established.line < line {
-    stored.causes.insert(0, Cause(:reused(number, line)))
+    miss = Gap.between(locate(), survey.position(number), @tolerance)
+    stored.causes = miss.filter([Cause(:reused(number, line))]) + stored.causes
   }
 
   @points[number] = stored
@@ -148,7 +158,7 @@ pub fn old_points(lines: [Line], survey: Survey, tolerance: F64) -> Map<PointNum
           causes: [],
         }
 
-        trace.store(survey, line, control.number, point)
+        trace.store(survey, line, control.number, point, () => control.position)
       }
       :setup(start) => {
         trace.setup = setups_begun
@@ -160,11 +170,9 @@ pub fn old_points(lines: [Line], survey: Survey, tolerance: F64) -> Map<PointNum
         if shot.observation.target is not none { trace.set_on[:target] = line }
         position = step.stored else panic("the old module stores every shot")
         causes = trace.shot_causes(survey, line, shot, step)
-        trace.store(survey, line, shot.number, OldPoint {
-          position,
-          description: shot.description,
-          causes,
-        })
+        point = OldPoint { position, description: shot.description, causes }
+        shots = survey.setups[trace.setup].shots
+        trace.store(survey, line, shot.number, point, () => shots.locate(shot.observation))
       }
       :correction(_) => {}
     }
