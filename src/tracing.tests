@@ -200,6 +200,16 @@ test "a move that a short backsight magnifies from almost nothing still has its 
     == ["4 reused number: line 7 overwrote point 8, carried through point 8"]
 }
 
+test "a magnified move doesn't bring false causes to the other points" {
+  marks: List<Text> = ["control 8 1000.001 1000 50", "control 8 1000.001 1000.000000005 50"]
+  sighting_8 = [setup_line("B", 1), sight(8), "shot 4 0-00-00 90-00-00 1000"]
+  slide: List<Text> = ["control 9 1001 1000 50", "correct A on 9 azimuth 0-00-00 0-00-00"]
+  expect causes_after(marks + sighting_8 + slide) == [
+    "3 corrected station: setup A used the one first booked",
+    "4 reused number: line 7 overwrote point 8, carried through point 8",
+  ]
+}
+
 // The correction leaves point 3 where it was on the plan, but raises it.
 test "a fault that comes by the station in elevation and by the backsight on the plan is one cause" {
   book_lines: List<Text> = [shoot(4), setup_line("B", 3), sight(4), shoot(5)]
