@@ -84,14 +84,14 @@ fn is_harmless(decoy: Decoy?, index: Int, at: Int) -> Bool {
   }
 }
 
-fn traverse(legs: [Leg], at: Int, plant: Plant?) -> List<Line> {
+fn traverse(legs: [Leg], at: Int, plant: Plant?) -> Text {
   var text = copy marks
   for index, leg in legs {
     decoy = if is_harmless(leg.decoy, index, at) { leg.decoy } else { none }
     text += leg_text(index, Leg { ..leg, decoy }, if index == at { plant } else { none })
   }
 
-  book.parse(text)
+  text
 }
 
 test "one mistake moves the points after it, and is the only cause of each" (
@@ -99,7 +99,7 @@ test "one mistake moves the points after it, and is the only cause of each" (
   at: SetupIndex,
 ) {
   for plant in Plant.all {
-    lines = traverse(legs, at, plant)
+    lines = book.parse(traverse(legs, at, plant))
     reduced = Replay.of(lines).survey
     moves = compare(lines, reduced).moves
     expect moves.map(move => Int(move.number))
@@ -116,8 +116,36 @@ test "one mistake moves the points after it, and is the only cause of each" (
   }
 }
 
+fn moves_in(text: Str) -> List<Move> {
+  lines = book.parse(text)
+  compare(lines, Replay.of(lines).survey).moves
+}
+
+// The other job shoots point 52 from a short backsight, which a reused number has slipped sideways.
+test "another job in the book changes no point's causes, however slight its own fault" (
+  legs: [Leg; 6],
+  at: SetupIndex,
+  plant: Plant,
+) {
+  text = traverse(legs, at, plant)
+  for slip in ["0.1", "0.0001", "0.00000002", "0.000000005"] {
+    other_job = """
+      control 50 0 0 0
+      control 51 0.001 0 0
+      control 51 0.001 {slip} 0
+      setup Other on 50 height 1 target 1
+      backsight 51 0-00-00
+      shot 52 0-00-00 90-00-00 1000
+      """
+
+    moves = moves_in(text + other_job)
+    expect moves.filter(move => move.number < 50) == moves_in(text)
+    expect moves.last() is some(move) and move.number == 52 and move.causes.size == 1
+  }
+}
+
 test "a book with no mistake has the old module's coordinates, to the last bit" (legs: [Leg; 6]) {
-  lines = traverse(legs.map(leg => Leg { ..leg, decoy: none }), 0, none)
+  lines = book.parse(traverse(legs.map(leg => Leg { ..leg, decoy: none }), 0, none))
   reduced = Replay.of(lines).survey
   old_points = tracing.old_points(lines, reduced, rounding)
   expect old_points.size == 10
