@@ -22,7 +22,7 @@
 - A point is listed if it moves by 0.0005 or more, or has no position or no elevation. A distance is in three dimensions if both ends have an elevation, and otherwise on the plan.
 - The miss of a reused number is measured after all of the book's corrections. The reuse is a cause on the plan or in elevation only if it misses there, or if that can't be measured.
 - A point's causes are its own setup's, and then the nearest of each kind that came through its station and through its backsight. Each is the old module's fault at the shot that it stored last, and is named once. The plan and the elevation are traced apart, so a station that's only higher isn't blamed for a turn.
-- A station, direction or height that comes to the right one isn't a cause, and nor are instrument and target heights that are out by the same amount. Faults that cancel at a point aren't passed on. Positions and directions within 0.00000001 (of a unit or a degree) count as the same, unless that would leave a move with no cause. A direction is still blamed if its shot is refused for want of one, or its setup is held.
+- A station, direction or height that comes to the right one isn't a cause, and nor are instrument and target heights that are out by the same amount. Faults that cancel at a point aren't passed on. Positions and directions within 0.00000001 (of a unit or a degree) count as the same, except for a move that would then have no cause. A direction is still blamed if its shot is refused for want of one, or its setup is held.
 - A line that can't be understood stops the run with no report, since later shots could end up on the wrong setup. So do a repeated setup name, a correction of a setup that hasn't begun, a second direction in one setup, and a shot or a direction before any setup.
 - A book is UTF-8, with LF or CR LF line ends. Clauses come in the order that README.md shows.
 - A length is under a billion, so that a double still holds its thousandths, and a slope distance is above zero. A zenith angle above 180 degrees is a face-right reading.

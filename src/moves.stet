@@ -32,6 +32,11 @@ fn change_between(was: Position, now: Position?) -> Change? {
   if shift.distance() >= smallest_move { :moved(shift) } else { none }
 }
 
+// At least half of any move is on the plan or in elevation, so this leaves it a cause.
+fn causes_of(old_point: OldPoint, now: Position?) -> List<Cause> {
+  Gap.between(old_point.position, now, tolerance: smallest_move / 2.0).account(old_point.causes)
+}
+
 // Returns none if the point is where the old module had it.
 fn move_of(number: PointNumber, old_point: OldPoint, survey: Survey) -> Move? {
   claim (result is none) == is_in_place(old_point.position, survey.position(number))
@@ -40,10 +45,7 @@ fn move_of(number: PointNumber, old_point: OldPoint, survey: Survey) -> Move? {
   (was, now) = (old_point.position, survey.position(number))
   change: Change = if survey.points.has(number) { try change_between(was, now) } else { :refused }
   description = survey.points.get(number)?.description else old_point.description
-
-  // At least half of any move is on the plan or in elevation, so this leaves it a cause.
-  causes = Gap.between(was, now, tolerance: smallest_move / 2.0).account(old_point.causes)
-  Move { number, description, was, change, causes }
+  Move { number, description, was, change, causes: causes_of(old_point, now) }
 }
 
 // The figure is NOTES.md's, and is written out so that the claims don't follow `smallest_move`.
@@ -94,6 +96,13 @@ pub fn compare(lines: [Line], survey: Survey) -> Comparison {
   comparison = Comparison.of(tracing.old_points(lines, survey, rounding), survey)
   if comparison.moves.all(move => not move.causes.is_empty()) { return comparison }
 
-  // A very short backsight has magnified what passed for rounding, so every difference counts.
-  Comparison.of(tracing.old_points(lines, survey, tolerance: 0.0), survey)
+  // A very short backsight has magnified what passed for rounding. For the moves that are left with
+  // no cause, and only for those, every difference counts.
+  exact = tracing.old_points(lines, survey, tolerance: 0.0)
+  moves = comparison.moves.map(move => {
+    if not move.causes.is_empty() { return move }
+    Move { ..move, causes: causes_of(exact[move.number], survey.position(move.number)) }
+  })
+
+  Comparison { ..comparison, moves }
 }
