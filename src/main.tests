@@ -77,8 +77,9 @@ test "a refusal needs attention even if nothing moves" with scenarios {
 }
 
 test "a book can't write control characters to the terminal" with scenarios {
-  text =
-    first_setup + "setup \x1b on 1\nshot 4 0-00-00 90-00-00 5 \"\x1b\"\ncontrol 5 0 0 0 \"\x1b\""
+  code = each("\x1b", "\x1b[8m", "\x1b[2J")  // The second hides all that follows it.
+  text = first_setup
+    + "setup {code} on 1\nshot 4 0-00-00 90-00-00 5 \"{code}\"\ncontrol 5 0 0 0 \"{code}\""
   with_book(text, () => {
     ran = run_command(each("compare book", "points book"))
     expect ran.exit_code == 1 and not (ran.stdout + ran.stderr).has('\x1b')
