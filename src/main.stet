@@ -2,6 +2,7 @@
 // stood points BOOK
 import cli
 import io
+import printf
 import system
 import ./book { Line, Mistake }
 import ./coordinates
@@ -50,7 +51,7 @@ fn points(lines: [Line]) -> Bool {
 
   replay = Replay.of(lines)
   noticed = notices.list(replay)
-  for notice in noticed { io.print_error(notice.shown()) }
+  for notice in noticed { io.print_error(printf.replace_control_chars(notice.shown())) }
   print(coordinates.to_csv(replay.survey))
   noticed.any(notice => notice.is_problem)
 }
