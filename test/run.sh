@@ -41,4 +41,6 @@ expect_text out 'point 2 "iron pin" moves 0.250 (north +0.000, east +0.000, up +
 
 if [ -w /dev/full ]; then
   expect_exit 3 sh -c '"$PROGRAM" compare book > /dev/full'
+  expect_exit 3 sh -c '"$PROGRAM" points book > /dev/full'
+  expect_exit 3 sh -c '"$PROGRAM" points book 2> /dev/full'
 fi
