@@ -72,6 +72,11 @@ fn main() -> u8 {
   // A run that refused a line never says that all is well.
   claim every Replay.of(_) returned replay { replay.refused.is_empty() or result != 0 }
 
+  // Nor does it give a verdict on the book if a write failed, on either stream.
+  claim if result <= 1 {
+    io.with_stdout never failed and every Stderr.write(_) returned answer { answer is :done }
+  }
+
   command = cli.read<Command>("stood") catch e { return cli.report(e) }
   needs_attention = run(command) catch failure {
     return match failure {
