@@ -4,10 +4,11 @@ import cli
 import io
 import printf
 import system
+import unix { Stderr }
 import ./book { Line, Mistake }
 import ./coordinates
 import ./moves
-import ./notices
+import ./notices { Notice }
 import ./replay { Replay }
 import ./report
 
@@ -32,6 +33,13 @@ fn print(text: Str) {
   }
 }
 
+// io.print_error would ignore a write that fails, and a notice is the only record of its line.
+fn print_notice(notice: Notice) {
+  if Stderr.write(printf.replace_control_chars(notice.shown()) + "\n") is :failed(_) {
+    fail Failure.output_lost("the notices are incomplete")
+  }
+}
+
 spec fn is_free_of_refusals() -> Bool {
   Replay.of called and every Replay.of(_) returned replay { replay.refused.is_empty() }
 }
@@ -51,7 +59,7 @@ fn points(lines: [Line]) -> Bool {
 
   replay = Replay.of(lines)
   noticed = notices.list(replay)
-  for notice in noticed { io.print_error(printf.replace_control_chars(notice.shown())) }
+  for notice in noticed { print_notice(notice) }
   print(coordinates.to_csv(replay.survey))
   noticed.any(notice => notice.is_problem)
 }
