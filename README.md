@@ -11,7 +11,7 @@ Here is part of [that report](examples/lot-14.report). A move is from the old po
     point 102 "NW corner" moves 0.800 (north +0.000, east +0.000, up +0.800)
       leftover target height: setup A used the one from line 8
 
-Both commands also report each refusal, correction and held setup, which `points` does on standard error. The exit code is 0 if all is well, 1 if anything is refused or held or `compare` lists a point, 2 if the book or the command line can't be read, and 3 if output was lost.
+Both commands also report each refusal, correction and held setup, which `points` does on standard error. The exit code is 0 if all is well, 1 if anything is refused or held or `compare` lists a point, 2 if the book or the command line can't be read, and 3 if the report, the CSV or a notice couldn't be written. A closed pipe gives 141, as usual.
 
 ## The field book
 
@@ -37,12 +37,13 @@ Each setup has one `backsight` or `azimuth` line, which gives its reference dire
 
 ## What's proved
 
-The proofs start from a book's lines once they've been read, and stop before anything is worded or printed. They hold whatever the C code returns, and don't rule out a crash.
+The proofs start from a book's lines once they've been read, and don't cover what is worded or printed. They hold whatever the C code returns, and don't rule out a crash.
 
 - The survey is what the lines do, each once and in order. A line changes only its own point or setup, apart from what a correction recomputes.
 - No line but a correction moves or replaces an established point.
 - A shot is refused, and changes nothing, exactly when its setup has no reference direction or its number is taken. A control point is refused exactly when its number is taken.
 - Every refusal gets a notice with its line number, and the exit code then isn't 0. So each point in the book keeps its number, or is reported.
+- If a write is reported to have failed, the exit code isn't 0 or 1.
 - A new setup starts with no direction, and with only the heights on its own line. It then gets just the direction and circle reading that were booked for it.
 - A station or a backsight is the point that had its number when it was named, in the setup or in a correction. If there was none, nothing stands in for it.
 - After every line, each shot's position is the C code's answer for that shot's own observation, with its setup's own heights and direction, from where the station and backsight now are. A shot is held only if one of those two has no position, or the C code finds no direction.
@@ -51,10 +52,10 @@ The proofs start from a book's lines once they've been read, and stop before any
 
 ## What's only tested
 
-Reading the book, all of the C code, following the old module, the causes, the notices of held setups, a correction's largest move, and all wording and printing.
+Reading the book, all of the C code, following the old module, the causes, the notices of held setups, a correction's largest move, the exit code for a held setup or a listed point, and all wording and printing.
 
 - Generated books are compared with a model that has its own trigonometry (src/model.tests), for coordinates, the CSV, refusals, recomputed points, which lines get a notice, which points are listed and their distances. Each point's causes have to be the model's, word for word, with none added or missing.
-- That model follows the rules for causes in NOTES.md. So src/moves.tests also plants one mistake of each kind in a sound traverse, and expects it to be the only cause of every move. With no mistake, the coordinates have to be the old module's exactly.
+- That model follows the rules for causes in NOTES.md. So src/moves.tests also plants one mistake of each kind in a sound traverse, and expects it to be the only cause of every move, among decoys that move nothing and beside an unrelated job. With no mistake, the coordinates have to be the old module's exactly.
 
 The C code's answers are checked on every call for their count, and their positions for finite numbers.
 
