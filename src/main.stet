@@ -4,7 +4,6 @@ import cli
 import io
 import printf
 import system
-import unix { Stderr }
 import ./book { Line, Mistake }
 import ./coordinates
 import ./moves
