@@ -2,11 +2,7 @@
 
 ## Open questions
 - **Should a setup on a reused number be held?** A crew that gives a new nail a corner's number, and then stands on it or sights it, means the nail. The reuse is refused, but the setup is tied to the corner, so `points` prints wrong coordinates for its shots, and no notice names them. It isn't held, because a reused number is often a check shot, and then the corner is the right point.
-- **Should a far point name every earlier fault?** It gets only the nearest of each kind, so that a long traverse's report stays short. If setup A's height is out by 1.000 and B's by 0.001, a point shot from the next setup moves 1.001 and names only B. The reader has to follow "carried through" back to find A. It could name them all, or the largest.
-- **Does a backsight to an unknown point count as a reference direction?** It gives its shots no coordinates. But the crew did sight something and only misnamed it, so those shots are held, and correcting the backsight places them. A shot with no `backsight` or `azimuth` line before it in its setup is refused for good.
 - **What should a missing height do?** The shot keeps its northing and easting and has no elevation. It isn't refused, and no height is assumed. `points` leaves the elevation empty, with no notice and exit code 0. `compare` lists the point, but if its number is reused later, it gives that line's causes and not the missing height.
-- **What did the office do about corrections in the old module?** It has no setups to correct, so its replay leaves out `correct` lines.
-- **May a setup be corrected onto a point that was shot later?** No, since a setup could then depend on itself. It may use any control point, or a point from an earlier setup. A later point is refused even if it doesn't depend on that setup.
 
 ## Rules that must always hold
 1. Correcting a setup recomputes exactly the points that depend on it, through any number of later setups.
@@ -20,10 +16,13 @@
 - A point depends on its own setup, and on all that the setup's station and backsight depend on. That's so whichever value is corrected, so a recomputed point may not move.
 - A number belongs to the first control point or shot that's accepted for it, even while that shot is held. A refused shot leaves its number free.
 - A station or a backsight has to be known at the line that names it. If it's entered later as a control point, a `correct` line ties the setup to it.
+- A backsight to an unknown point is still a reference direction, so its shots are held, and correcting the backsight places them. A shot with no direction before it in its setup is refused for good.
+- A setup may be corrected onto any control point, or a point from an earlier setup. A later point is refused, even if it doesn't depend on that setup.
+- The old module's replay skips `correct` lines.
 - A backsight within 0.0005 of the station, on the plan, gives no direction, so its shots are held.
 - A point is listed if it moves by 0.0005 or more, or has no position or no elevation. A move of exactly 0.0005 can round either way. A distance is in three dimensions if both ends have an elevation, and otherwise on the plan.
 - The miss of a reused number is measured after all of the book's corrections. The reuse is a cause on the plan or in elevation only if it misses there, or if that can't be measured.
-- A point's causes are its own setup's, and then the nearest of each kind that came through its station and through its backsight. Each is the old module's fault at the shot that it stored last, and is named once. The plan and the elevation are traced apart, so a station that's only higher isn't blamed for a turn.
+- A point passes on only its nearest fault of each kind. So a point's causes are its own setup's, and then the nearest of each kind that came through its station and through its backsight. Each is the old module's fault at the shot that it stored last, and is named once. The plan and the elevation are traced apart, so a station that's only higher isn't blamed for a turn.
 - A station, direction or height that comes to the right one isn't a cause, and nor are instrument and target heights that are out by the same amount. Faults that cancel at a point aren't passed on. Positions and directions within 0.00000001 (of a unit or a degree) count as the same, except for a move that would then have no cause. A direction is still blamed if its setup is held, or if its shot is refused for want of one and the number was free.
 - A line that can't be understood stops the run with no report, since later shots could end up on the wrong setup. So do a repeated setup name, a correction of a setup that hasn't begun, a second direction in one setup, and a shot or a direction before any setup.
 - A book is UTF-8, with LF or CR LF line ends. Clauses come in the order that README.md shows.

@@ -11,6 +11,8 @@ Here is part of [that report](examples/lot-14.report). A move is from the old po
     point 102 "NW corner" moves 0.800 (north +0.000, east +0.000, up +0.800)
       leftover target height: setup A used the one from line 8
 
+A cause that's "carried through" a point is only the nearest fault of its kind, and may not be the largest. Look that point up in the report, and keep following "carried through" back, to find earlier faults of the same kind.
+
 Both commands also report each refusal, correction and held setup, which `points` does on standard error. The exit code is 0 if all is well, 1 if anything is refused or held or `compare` lists a point, 2 if the book or the command line can't be read, and 3 if the report, the CSV or a notice couldn't be written. A closed pipe gives 141, as usual.
 
 ## The field book
