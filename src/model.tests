@@ -54,6 +54,10 @@ type Model {
   origins: Map<Int, Origin> = Map(),
   established_on: Map<Int, Int> = Map(),
   refused_lines: List<Int> = [],
+  last_reuses: Map<Int, Int> = Map(),
+  // By setup, the reuse that counts against its station, and against its backsight.
+  station_reuses: List<Int?> = [],
+  backsight_reuses: List<Int?> = [],
   recomputed: List<List<Int>> = [],
   corrected_lines: List<Int> = [],
   largest_moves: List<F64?> = [],
@@ -132,6 +136,7 @@ fn Model.depends(self, number: Int?, corrected: Int) -> Bool {
 fn Model.knows(self, number: Int?) -> Bool { number is some(named) and @origins.has(named) }
 
 fn Model.establish(edit self, number: Int, origin: Origin, is_allowed: Bool) {
+  if @origins.has(number) { @last_reuses[number] = @lines.size }
   if is_allowed and not @origins.has(number) {
     @origins[number] = origin
     @established_on[number] = @lines.size
@@ -183,6 +188,8 @@ fn Model.set_up(edit self, values: Values, early: Sight?) {
   heights = clause("height", values.height) + clause("target", values.target)
   @lines.push("setup S{@stands.size} on {values.station}{heights}")
   @setup_lines.push(@lines.size)
+  @station_reuses.push(@last_reuses.get(values.station))
+  @backsight_reuses.push(none)
   knows_station = @knows(values.station)
   @stands.push(Stand {
     values: Values { ..values, aim: none },
@@ -202,6 +209,7 @@ fn Model.set_up(edit self, values: Values, early: Sight?) {
 
   aim = values.aim else return
   @lines.push(aim_words(aim))
+  @backsight_reuses[@stands.size - 1] = @last_reuses.get(backsight_of(aim) else -1)
   @stands[@stands.size - 1] = Stand {
     values,
     knows_station,
@@ -250,6 +258,8 @@ fn Model.correct(
     knows_backsight: if aim is none { was.knows_backsight } else { backsight_of(aim) is not none },
   }
 
+  if station is not none { @station_reuses[setup] = none }
+  if aim is not none { @backsight_reuses[setup] = none }
   @recomputed.push(@origins.keys().filter(number => @depends(number, setup)))
   @corrected_lines.push(@lines.size)
   distances = placed.filter_map(((number, place)) => distance(place, try @place(number)))
@@ -412,17 +422,65 @@ fn Model.causes(self, write: Write) -> List<Text> {
   })
 }
 
-fn check_notices(model: Model, replay: Replay) {
-  var problem_lines = copy model.refused_lines
-  for number, origin in model.origins {
-    if origin is :seen(setup, _) and model.place(number) is none {
-      problem_lines.push_unique(model.setup_lines[setup])
+// Why a setup that isn't held is doubtful, if it is.
+fn Model.doubt(self, setup: Int) -> Text? {
+  values = @stands[setup].values
+  for (role, named, reuse) in [
+    ("station", some(Int(values.station)), @station_reuses[setup]),
+    ("backsight", backsight_of(values.aim), @backsight_reuses[setup]),
+  ] {
+    number = named else continue
+    if reuse is some(line) {
+      return "its {role}, point {number}, was reused on line {line}"
+    }
+
+    if @origins[number] is :seen(from, _) and @doubt(from) is not none {
+      return "its {role}, point {number}, is doubtful"
     }
   }
 
-  expected =
-    problem_lines.map(line => (line, true)) + model.corrected_lines.map(line => (line, false))
-  expect notices.list(replay).map(notice => (notice.line, notice.is_problem)) == expected.sorted()
+  none
+}
+
+fn listed(numbers: [Int]) -> Text {
+  firsts = numbers.filter(number => not numbers.has(number - 1)).sorted()
+  lasts = numbers.filter(number => not numbers.has(number + 1)).sorted()
+  runs = List.filled_by(firsts.size, at => {
+    if firsts[at] == lasts[at] { "{firsts[at]}" } else { "{firsts[at]}-{lasts[at]}" }
+  })
+
+  "point{if numbers.size > 1 { "s" } else { "" }} {runs.join(", ")}"
+}
+
+// A notice's line, whether it's a problem, and its text or just the first word of that.
+type Told = (Int, Bool, Text)
+
+fn Model.setup_notices(self, setup: Int) -> List<Told> {
+  own = @origins.keys().filter(number => @origins[number] is :seen(from, _) and from == setup)
+  if own.is_empty() { return [] }
+  line = @setup_lines[setup]
+  var told = List<Told>()
+  if @place(own[0]) is none {
+    told.push((line, true, "held"))
+  } else if @doubt(setup) is some(reason) {
+    told.push((line, true, "doubtful: setup S{setup} places {listed(own)}, but {reason}"))
+  }
+
+  told
+}
+
+fn check_notices(model: Model, replay: Replay) {
+  var expected = List<Told>()
+  for line in model.refused_lines { expected.push((line, true, "refused")) }
+  for line in model.corrected_lines { expected.push((line, false, "corrected")) }
+  for setup in 0..model.stands.size { expected += model.setup_notices(setup) }
+  found = notices.list(replay).map(notice => {
+    kind = notice.text.cut(':').0
+    text: Text = if kind is "refused" | "corrected" | "held" { kind } else { notice.text }
+    (notice.line, notice.is_problem, text)
+  })
+
+  expect found == expected.sorted_by(told => told.0)
   for at, corrected in replay.corrected {
     expect is_near(corrected.furthest?.1, model.largest_moves[at], 1e-6)
   }

@@ -79,3 +79,40 @@ test "a held setup says what it lacks" {
       "line 12: refused: point 3 is already taken by line 5, which stands",
     ]
 }
+
+// One setup and its shot. Each u8 picks one of the marks that are in the ground by then.
+data Leg { station: u8, backsight: u8?, turn: u8, takes_number_of: u8? }
+
+// Marks 0 and 1 are control, and each leg shoots the next. `numbers` is what the crew calls them.
+fn replay_of(legs: [Leg], numbers: [Int]) -> Replay {
+  var text = "control {numbers[0]} 0 0 0\ncontrol {numbers[1]} 70 20 1\n"
+  for index, leg in legs {
+    marks = numbers[..index + 2]
+    aim = leg.backsight.map(mark => "backsight {marks[Int(mark) % marks.size]}")
+    text += "setup S{index} on {marks[Int(leg.station) % marks.size]} height 1 target 1\n"
+    text += "{aim else "azimuth 0-00-00"} 0-00-00\n"
+    text += "shot {numbers[index + 2]} {leg.turn}-00-00 89-00-00 {30 + index}\n"
+  }
+
+  Replay.of(book.parse(text))
+}
+
+// This needs no rule for what's doubtful: the same day's work is booked again with no number
+// reused.
+test "a point that a reused number puts in the wrong place is named" (legs: [Leg; 8]) {
+  own_numbers = List.filled_by(legs.size + 2, mark => mark)
+  var numbers: List<Int> = [0, 1]
+  for leg in legs {
+    numbers.push(
+      leg.takes_number_of.map(mark => numbers[Int(mark) % numbers.size]) else numbers.size
+    )
+  }
+
+  (booked, meant) = (replay_of(legs, numbers), replay_of(legs, own_numbers))
+  problems = list(booked).filter(notice => notice.is_problem)
+  for number in booked.survey.points.keys() {
+    position = booked.survey.position(number) else continue
+    expect position == meant.survey.position(number)
+      or problems.any(notice => notice.text.contains(" places point {number},"))
+  }
+}
