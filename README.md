@@ -13,7 +13,7 @@ Here is part of [that report](examples/lot-14.report). A move is from the old po
 
 A cause that's "carried through" a point is only the nearest fault of its kind, and may not be the largest. Look that point up in the report, and keep following "carried through" back, to find earlier faults of the same kind.
 
-Both commands also report each refusal, correction and held setup, which `points` does on standard error. The exit code is 0 if all is well, 1 if anything is refused or held or `compare` lists a point, 2 if the book or the command line can't be read, and 3 if the report, the CSV or a notice couldn't be written. A closed pipe gives 141, as usual.
+Both commands also report each refusal, correction, and held or doubtful setup, which `points` does on standard error. The exit code is 0 if all is well, 1 if anything is refused, held or doubtful or `compare` lists a point, 2 if the book or the command line can't be read, and 3 if the report, the CSV or a notice couldn't be written. A closed pipe gives 141, as usual.
 
 ## The field book
 
@@ -35,7 +35,20 @@ Each setup has one `backsight` or `azimuth` line, which gives its reference dire
 | A setup with no `height` or `target` | uses the last one | gives no elevation until it's corrected |
 | A shot with its own `target` | keeps that for later shots | goes back to the setup's |
 | A point number that's used again | overwrites the point | refuses the line, and says how far it misses |
+| A station or backsight whose number was used again | uses the last point with that number | uses the first, and calls the setup *doubtful* |
 | A correction | can't go back | recomputes the points that depend on the setup |
+
+### Settling a doubtful setup
+
+    line 7: doubtful: setup B places points 20-21, but its station, point 10, was reused on line 6
+    line 11: doubtful: setup C places point 30, but its station, point 20, is doubtful
+
+The book can't say which mark the crew meant, so these points may be far from where they really are. Find out, and then do one of these:
+
+- If they meant the first mark, confirm it with `correct`: `correct B on 10` for a station, or `correct B backsight POINT CIRCLE` for a backsight. A notice names only one, so the other may come up next. The reusing line is still refused.
+- If they meant the new mark, give it its own number in the book, both on the line that reused the number and wherever a setup means it.
+
+Start with the setup whose point "was reused". That also settles those like C, which only rest on its points. Confirming their own stations doesn't, and nor does correcting a height.
 
 ## What's proved
 
@@ -63,4 +76,4 @@ The C code's answers are checked on every call for their count, and their positi
 
 ## Where things are
 
-legacy/ has the old module, which runs in a sandbox. src/old_module.c replays a book through it, and src/trigonometry.c borrows its arithmetic. src/survey.stet has the rules, src/replay.stet applies them to a book, and src/tracing.stet finds the causes.
+legacy/ has the old module, which runs in a sandbox. src/old_module.c replays a book through it, and src/trigonometry.c borrows its arithmetic. src/survey.stet has the rules, src/replay.stet applies them to a book, src/doubts.stet and src/warnings.stet find the setups to warn of, and src/tracing.stet finds the causes.

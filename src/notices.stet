@@ -1,7 +1,9 @@
-// Tells the reader about each line that was refused, each correction and each setup that's held.
+// Tells the reader about each line that was refused, each correction and each setup's warnings.
+import ./doubts { Doubt }
 import ./measures { PointNumber, Position, Shift, format_length }
 import ./replay { Corrected, Refused, Replay }
-import ./survey { Mark, Placement, Survey }
+import ./survey { Mark, Placement, Setup, Survey }
+import ./warnings { Warning }
 
 // A problem is something that the book still has to put right.
 pub data Notice { line: Int, is_problem: Bool, text: Text }
@@ -66,20 +68,18 @@ fn why_held(survey: Survey, placement: Placement) -> Text {
   mark_trouble(survey, "backsight", backsight) else "its backsight is on its station"
 }
 
-fn held_notices(survey: Survey) -> List<Notice> {
-  var held = Map<Size, List<PointNumber>>()
-  for number, point in survey.points {
-    if point.source is :shot(setup, _) and survey.position(number) is none {
-      held.get_or_insert(setup, []).push(number)
-    }
-  }
+fn why_doubtful(doubt: Doubt) -> Text {
+  reason = doubt.reused_on.map(line => "was reused on line {line}") else "is doubtful"
+  "its {doubt.role.name}, point {doubt.number}, {reason}"
+}
 
-  held.map((index, numbers) => {
-    setup = survey.setups[index]
-    reason = why_held(survey, setup.placement)
-    text = "held: setup {setup.name} can't place {format_points(numbers)}, since {reason}"
-    Notice { line: setup.line, is_problem: true, text }
-  })
+fn describe_warning(survey: Survey, warning: Warning, numbers: [PointNumber]) -> Text {
+  Setup { name, placement, .. } = survey.setups[warning.setup]
+  points = format_points(numbers)
+  match warning.trouble {
+    :held => "held: setup {name} can't place {points}, since {why_held(survey, placement)}"
+    :doubtful(doubt) => "doubtful: setup {name} places {points}, but {why_doubtful(doubt)}"
+  }
 }
 
 // In the order of the book's lines.
@@ -102,7 +102,12 @@ pub fn list(replay: Replay) -> List<Notice> {
     Notice { line: corrected.line, is_problem: false, text }
   })
 
-  notices = refusals + corrections + held_notices(replay.survey)
+  warned = warnings.find(replay).map((warning, numbers) => {
+    text = describe_warning(replay.survey, warning, numbers)
+    Notice { line: replay.survey.setups[warning.setup].line, is_problem: true, text }
+  })
+
+  notices = refusals + corrections + warned
   prove every at, refused in replay.refused {
     notices[at].line == refused.line.number and notices[at].is_problem
   }

@@ -80,6 +80,44 @@ test "a held setup says what it lacks" {
     ]
 }
 
+// Lines 6 to 10. Setup B stands on a reused number, and sights another.
+const twice_reused = """
+  control 3 0 0 0
+  control 1 0 0 0
+  setup B on 3 height 1 target 1
+  backsight 1 0-00-00
+  shot 4 0-00-00 90-00-00 10
+  """
+
+fn doubts_after(lines: [Str]) -> List<Text> {
+  notices_after(lines).filter(notice => notice.contains("doubtful"))
+}
+
+test "a correction settles only the station or the backsight that it gives" {
+  start = "line 8: doubtful: setup B places point 4, but"
+  station = "{start} its station, point 3, was reused on line 6"
+  backsight = "{start} its backsight, point 1, was reused on line 7"
+  expect doubts_after([twice_reused]) == [station]
+  expect doubts_after([twice_reused, "correct B backsight 1 0-00-00"]) == [station]
+  expect doubts_after([twice_reused, "correct B on 3"]) == [backsight]
+  expect doubts_after([twice_reused, "correct B on 3 backsight 99 0-00-00"]) == [station]
+
+  direction = each("backsight 1 0-00-00", "azimuth 0-00-00 0-00-00")
+  expect doubts_after([twice_reused, "correct B on 3", "correct B {direction}"]).is_empty()
+}
+
+test "a shot that's refused while its number is free doesn't reuse it" {
+  expect doubts_after([
+    "setup B on 3",
+    "shot 4 0-00-00 90-00-00 10",
+    "backsight 1 0-00-00",
+    "shot 4 0-00-00 90-00-00 10",
+    "setup C on 4",
+    "backsight 1 0-00-00",
+    "shot 5 0-00-00 90-00-00 10",
+  ]).is_empty()
+}
+
 // One setup and its shot. Each u8 picks one of the marks that are in the ground by then.
 data Leg { station: u8, backsight: u8?, turn: u8, takes_number_of: u8? }
 

@@ -65,7 +65,7 @@ fn Replay.orient(edit self, line: Int, direction: Direction) {
     fail Mistake { line, message }
   }
 
-  @survey.orient(direction)
+  @survey.orient(line, direction)
 }
 
 fn Replay.apply(edit self, line: Line) {
@@ -99,7 +99,7 @@ spec fn follows(before: Replay, after: Replay, line: Line) -> Bool {
       refuses(before, after, line, :number_taken)
     :control(control) => is_quiet and survey.adds_control(was, now, line.number, control)
     :setup(start) => is_quiet and survey.begins_setup(was, now, line.number, start)
-    :direction(direction) => is_quiet and survey.orients(was, now, direction)
+    :direction(direction) => is_quiet and survey.orients(was, now, line.number, direction)
     :shot(_) if was.setups.last()?.placement.reference is none =>
       refuses(before, after, line, :no_direction)
     :shot(shot) if was.points.has(shot.number) => refuses(before, after, line, :number_taken)

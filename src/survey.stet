@@ -9,7 +9,8 @@ pub type Source = control(Position) | shot(setup: Size, at: Size)
 pub data Point { line: Int, description: Text, source: Source }
 
 // A point that a setup names. It has no source if its number was unknown at that line.
-pub data Mark { number: PointNumber, source: Source? }
+// `booked_on` is the crew's line that named it, or none if a correction did.
+pub data Mark { number: PointNumber, source: Source?, booked_on: Int? }
 
 pub type Baseline = backsight(Mark) | azimuth(Degrees)
 pub data Reference { baseline: Baseline, circle: Degrees }
@@ -82,12 +83,14 @@ spec fn is_current(mark: Mark, points: Map<PointNumber, Point>) -> Bool {
 spec fn is_booked(
   reference: Reference?,
   direction: Direction,
+  booked_on: Int?,
   points: Map<PointNumber, Point>,
 ) -> Bool {
   reference is some(Reference { baseline, circle })
     and identical(circle, direction.circle)
     and match (baseline, direction.sighted) {
-      (:backsight(mark), :backsight(number)) => mark.number == number and is_current(mark, points)
+      (:backsight(mark), :backsight(number)) =>
+        mark.number == number and mark.booked_on == booked_on and is_current(mark, points)
       (:azimuth(azimuth), :azimuth(booked)) => identical(azimuth, booked)
       else => false
     }
@@ -201,13 +204,13 @@ spec fn keeps_earlier_setups(before: Survey, after: Survey) -> Bool {
   }
 }
 
-fn Survey.mark(self, number: PointNumber) -> Mark {
-  Mark { number, source: @points.get(number)?.source }
+fn Survey.mark(self, number: PointNumber, booked_on: Int?) -> Mark {
+  Mark { number, source: @points.get(number)?.source, booked_on }
 }
 
-fn Survey.reference(self, direction: Direction) -> Reference {
+fn Survey.reference(self, direction: Direction, booked_on: Int?) -> Reference {
   baseline: Baseline = match direction.sighted {
-    :backsight(number) => :backsight(@mark(number))
+    :backsight(number) => :backsight(@mark(number, booked_on))
     :azimuth(azimuth) => :azimuth(azimuth)
   }
 
@@ -248,6 +251,7 @@ pub spec fn begins_setup(before: Survey, after: Survey, line: Int, start: SetupS
     and setup.line == line
     and setup.placement.reference is none
     and setup.placement.station.number == start.station
+    and setup.placement.station.booked_on == line
     and is_current(setup.placement.station, before.points)
     and identical(setup.placement.height, start.height)
     and identical(setup.placement.target, start.target)
@@ -258,15 +262,15 @@ pub spec fn begins_setup(before: Survey, after: Survey, line: Int, start: SetupS
 pub fn Survey.begin_setup(edit self, line: Int, start: SetupStart) {
   claim begins_setup(old self, self, line, start)
 
-  station = @mark(start.station)
+  station = @mark(start.station, booked_on: line)
   placement = Placement { station, reference: none, height: start.height, target: start.target }
   @setups.push(Setup { name: start.name, line, placement, shots: Reduction.new(none, []) })
 }
 
 // The latest setup has the direction that was booked, and is otherwise as it was.
-pub spec fn orients(before: Survey, after: Survey, direction: Direction) -> Bool {
+pub spec fn orients(before: Survey, after: Survey, line: Int, direction: Direction) -> Bool {
   (before.setups.last(), after.setups.last()) is (some(was), some(now))
-    and is_booked(now.placement.reference, direction, before.points)
+    and is_booked(now.placement.reference, direction, line, before.points)
     and identical(Placement { ..now.placement, reference: none }, was.placement)
     and now.shots.observations.is_empty()
     and keeps_earlier_setups(before, after)
@@ -274,12 +278,13 @@ pub spec fn orients(before: Survey, after: Survey, direction: Direction) -> Bool
 }
 
 // Gives the latest setup its reference direction.
-pub fn Survey.orient(edit self, direction: Direction) {
+pub fn Survey.orient(edit self, line: Int, direction: Direction) {
   require @setups.last() is some(setup) and setup.placement.reference is none
-  claim orients(old self, self, direction)
+  claim orients(old self, self, line, direction)
 
   latest = @setups.size - 1
-  placement = Placement { ..@setups[latest].placement, reference: @reference(direction) }
+  reference = @reference(direction, booked_on: line)
+  placement = Placement { ..@setups[latest].placement, reference }
   shots = Reduction.new(frame_of(placement, @setups), [])
   @setups[latest] = Setup { ..@setups[latest], placement, shots }
 }
@@ -387,12 +392,12 @@ fn check_usable(mark: Mark, corrected: Size) {
 fn Survey.corrected_placement(self, correction: Correction) -> Placement {
   var placement = @setups[correction.setup].placement
   if correction.station is some(number) {
-    placement.station = @mark(number)
+    placement.station = @mark(number, booked_on: none)
     check_usable(placement.station, correction.setup)
   }
 
   if correction.direction is some(direction) {
-    placement.reference = @reference(direction)
+    placement.reference = @reference(direction, booked_on: none)
     if placement.backsight() is some(mark) { check_usable(mark, correction.setup) }
   }
 
@@ -421,13 +426,15 @@ spec fn is_amended(
   points: Map<PointNumber, Point>,
 ) -> Bool {
   has_station = if correction.station is some(number) {
-    after.station.number == number and is_current(after.station, points)
+    after.station.number == number
+      and after.station.booked_on is none
+      and is_current(after.station, points)
   } else {
     identical(after.station, before.station)
   }
 
   has_reference = if correction.direction is some(direction) {
-    is_booked(after.reference, direction, points)
+    is_booked(after.reference, direction, none, points)
   } else {
     identical(after.reference, before.reference)
   }

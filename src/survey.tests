@@ -26,7 +26,7 @@ fn begun() -> Survey {
   var survey = Survey {}
   survey.add_control(1, control_at(1, 0.0))
   survey.begin_setup(0, setup_on(1))
-  survey.orient(north)
+  survey.orient(0, north)
   survey.shoot(4, right_to(2))
   survey
 }
@@ -34,7 +34,7 @@ fn begun() -> Survey {
 test "a setup stands on an earlier shot, and sights back" {
   var survey = begun()
   survey.begin_setup(0, setup_on(2))
-  survey.orient(Direction { sighted: :backsight(1), circle: 0.0 })
+  survey.orient(0, Direction { sighted: :backsight(1), circle: 0.0 })
   survey.shoot(7, right_to(3))
   expect shown(survey.position(2)) == "0.000 100.000 49.500"
   expect shown(survey.position(3)) == "100.000 100.000 49.000"
@@ -44,7 +44,7 @@ test "a shot before the direction is refused, even on the same station, and leav
   var survey = begun()
   survey.begin_setup(0, setup_on(1))
   expect survey.shoot(6, right_to(3)) fails :no_direction
-  survey.orient(north)
+  survey.orient(0, north)
   survey.shoot(8, right_to(3))
   expect survey.points[3].line == 8
 }
@@ -61,7 +61,7 @@ test "a shot is held if its station or backsight is unknown" {
   var survey = begun()
   (station, backsight) = each((99, 1), (2, 99), (2, 2))
   survey.begin_setup(0, setup_on(station))
-  survey.orient(Direction { sighted: :backsight(backsight), circle: 0.0 })
+  survey.orient(0, Direction { sighted: :backsight(backsight), circle: 0.0 })
   survey.shoot(7, right_to(3))
   expect survey.points.has(3) and survey.position(3) is none
 }
@@ -78,7 +78,7 @@ fn branched() -> Survey {
     (3, north, 6),
   ] {
     survey.begin_setup(0, setup_on(station))
-    survey.orient(direction)
+    survey.orient(0, direction)
     survey.shoot(0, right_to(number))
   }
 
@@ -110,7 +110,7 @@ test "a corrected station changes what a setup depends on" {
 test "a correction places held shots, and may use a later control point" {
   var survey = begun()
   survey.begin_setup(0, setup_on(99))
-  survey.orient(north)
+  survey.orient(0, north)
   survey.shoot(7, right_to(3))
   survey.add_control(8, control_at(99, 7.0))
   expect survey.position(3) is none

@@ -1,0 +1,35 @@
+// Finds the points that can't be taken as they stand, and the setup that's to blame for each.
+import ./doubts { Doubt }
+import ./measures { PointNumber }
+import ./replay { Replay }
+import ./survey { Setup }
+
+pub type Trouble = held | doubtful(Doubt)
+
+pub data Warning { setup: Size, trouble: Trouble }
+
+// What's wrong with the setup's shot at `at`.
+fn troubles_of(setup: Setup, at: Size, doubt: Doubt?) -> List<Trouble> {
+  var troubles = List<Trouble>()
+  if setup.shots.positions[at] is none {
+    troubles.push(:held)
+  } else if doubt is some(reason) {
+    troubles.push(:doubtful(reason))
+  }
+
+  troubles
+}
+
+// Returns each warning with its points, which are that setup's own.
+pub fn find(replay: Replay) -> Map<Warning, List<PointNumber>> {
+  setup_doubts = doubts.by_setup(replay)
+  var warned = Map<Warning, List<PointNumber>>()
+  for number, point in replay.survey.points {
+    :shot(setup, at) = point.source else continue
+    for trouble in troubles_of(replay.survey.setups[setup], at, setup_doubts[setup]) {
+      warned.get_or_insert(Warning { setup, trouble }, []).push(number)
+    }
+  }
+
+  warned
+}
