@@ -466,6 +466,17 @@ fn Model.setup_notices(self, setup: Int) -> List<Told> {
     told.push((line, true, "doubtful: setup S{setup} places {listed(own)}, but {reason}"))
   }
 
+  values = @stands[setup].values
+  untargeted = own.filter(number => @origins[number] is :seen(_, sight) and sight.target is none)
+  for (part, booked, needing) in [
+    ("instrument height", values.height, own),
+    ("target height", values.target, untargeted),
+  ] {
+    if booked is none and not needing.is_empty() {
+      told.push((line, false, "missing: setup S{setup} has no {part} for {listed(needing)}"))
+    }
+  }
+
   told
 }
 
@@ -513,8 +524,14 @@ fn check(actions: [Action]) {
   expect replay.corrected.map(each_one => each_one.recomputed.map(number => Int(number)))
     == model.recomputed
 
+  csv = coordinates.to_csv(replay.survey)
   check_notices(model, replay)
-  check_csv(model, coordinates.to_csv(replay.survey))
+  check_csv(model, csv)
+
+  // Whatever the rules for notices, an empty elevation never passes in silence.
+  if csv.lines().any(row => row.split(',').get(3) == "") {
+    expect notices.list(replay).any(notice => notice.text.starts_with("missing"))
+  }
 
   comparison = moves.compare(lines, replay.survey)
   expect comparison.point_count == model.last_writes.size
