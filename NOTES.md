@@ -1,7 +1,7 @@
 # Notes
 
 ## Open questions
-- **What should a missing height do?** The shot keeps its northing and easting and has no elevation. It isn't refused, and no height is assumed. `points` leaves the elevation empty, with no notice and exit code 0. `compare` lists the point, but if its number is reused later, it gives that line's causes and not the missing height.
+None.
 
 ## Rules that must always hold
 1. Correcting a setup recomputes exactly the points that depend on it, through any number of later setups.
@@ -11,6 +11,7 @@
 5. Every point that the old module put somewhere else is listed, with the distance and the cause, and no other point is.
 6. Where a book has no leftover, correction or reused number, the coordinates are the old module's.
 7. No point that rests on a reused number, through however many setups, is printed without a notice that names it, unless a correction has settled it.
+8. Every point whose own setup lacks a height that it needs is named in a notice.
 
 ## Other rules
 - A point depends on its own setup, and on all that the setup's station and backsight depend on. That's so whichever value is corrected, so a recomputed point may not move.
@@ -18,6 +19,8 @@
 - A number is reused by any `control` or `shot` line that has it when it's already taken, whatever that line is refused for and however little it misses.
 - A setup is doubtful if its station or backsight was reused before the line that names it, or was shot from a doubtful setup. No reuse counts against a point that an accepted `correct` line gives, though it can still come from a doubtful setup. This is judged after all corrections, and changes no coordinate or cause.
 - A doubtful setup gets one notice, on its own line and with its own points, unless it's held or has none. That names the station if it's a reason, and else the backsight, with the last reuse that counts against it, or else "is doubtful".
+- A shot that lacks a height keeps its northing and easting, and has no elevation. Its setup gets a "missing" notice for each such height, which lists its own points that need it, held or not, after all corrections. A setup that only stands on a point with no elevation gets none.
+- Notices are in the order of their lines. On one line, held or doubtful comes first, then the instrument height, then the target height.
 - A station or a backsight has to be known at the line that names it. If it's entered later as a control point, a `correct` line ties the setup to it.
 - A backsight to an unknown point is still a reference direction, so its shots are held, and correcting the backsight places them. A shot with no direction before it in its setup is refused for good.
 - A setup may be corrected onto any control point, or a point from an earlier setup. A later point is refused, even if it doesn't depend on that setup.

@@ -13,7 +13,7 @@ Here is part of [that report](examples/lot-14.report). A move is from the old po
 
 A cause that's "carried through" a point is only the nearest fault of its kind, and may not be the largest. Look that point up in the report, and keep following "carried through" back, to find earlier faults of the same kind.
 
-Both commands also report each refusal, correction, and held or doubtful setup, which `points` does on standard error. The exit code is 0 if all is well, 1 if anything is refused, held or doubtful or `compare` lists a point, 2 if the book or the command line can't be read, and 3 if the report, the CSV or a notice couldn't be written. A closed pipe gives 141, as usual.
+Both commands also report each refusal, correction, held or doubtful setup and missing height, which `points` does on standard error. The exit code is 0 if all is well, 1 if anything is refused, held or doubtful or `compare` lists a point, 2 if the book or the command line can't be read, and 3 if the report, the CSV or a notice couldn't be written. A closed pipe gives 141, as usual. The notice of a missing height doesn't change the code, since some jobs need no elevations.
 
 ## The field book
 
@@ -32,7 +32,7 @@ Each setup has one `backsight` or `azimuth` line, which gives its reference dire
 |-|-|-|
 | A shot before the setup's direction | uses the last direction | refuses it |
 | An unknown station or backsight | uses the last one | *holds* the shots, with no coordinates, until the setup is corrected |
-| A setup with no `height` or `target` | uses the last one | gives no elevation until it's corrected |
+| A setup with no `height` or `target` | uses the last one | says that it's *missing*, and gives no elevation until it's corrected |
 | A shot with its own `target` | keeps that for later shots | goes back to the setup's |
 | A point number that's used again | overwrites the point | refuses the line, and says how far it misses |
 | A station or backsight whose number was used again | uses the last point with that number | uses the first, and calls the setup *doubtful* |

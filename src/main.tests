@@ -20,8 +20,14 @@ fn with_book(text: [u8], scene: fn()) {
 test "points are listed by number" with scenarios {
   more = "setup B on 3\nbacksight 1 0-00-00\nshot 0 90-00-00 90-00-00 5 \"pin, bent\"\n"
   with_book(first_setup + more, () => {
-    expect run_command("points book")
-      == CommandResult { stdout: header + "0,1005.000,1100.000,,\"pin, bent\"\n" + first_rows }
+    expect run_command("points book") == CommandResult {
+      stdout: header + "0,1005.000,1100.000,,\"pin, bent\"\n" + first_rows,
+      stderr: """
+        line 6: missing: setup B has no instrument height for point 0
+        line 6: missing: setup B has no target height for point 0
+
+        """,
+    }
   })
 }
 
@@ -33,6 +39,8 @@ test "refused and held shots get no coordinates" with scenarios {
       stdout: header + first_rows,
       stderr: """
         line 6: held: setup B can't place point 4, since its station, point 99, wasn't known
+        line 6: missing: setup B has no instrument height for point 4
+        line 6: missing: setup B has no target height for point 4
         line 7: refused: point 4 was shot before setup B had a reference direction
 
         """,

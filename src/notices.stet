@@ -79,6 +79,8 @@ fn describe_warning(survey: Survey, warning: Warning, numbers: [PointNumber]) ->
   match warning.trouble {
     :held => "held: setup {name} can't place {points}, since {why_held(survey, placement)}"
     :doubtful(doubt) => "doubtful: setup {name} places {points}, but {why_doubtful(doubt)}"
+    :no_height => "missing: setup {name} has no instrument height for {points}"
+    :no_target => "missing: setup {name} has no target height for {points}"
   }
 }
 
@@ -104,7 +106,8 @@ pub fn list(replay: Replay) -> List<Notice> {
 
   warned = warnings.find(replay).map((warning, numbers) => {
     text = describe_warning(replay.survey, warning, numbers)
-    Notice { line: replay.survey.setups[warning.setup].line, is_problem: true, text }
+    line = replay.survey.setups[warning.setup].line
+    Notice { line, is_problem: warnings.is_problem(warning.trouble), text }
   })
 
   notices = refusals + corrections + warned

@@ -46,6 +46,8 @@ test "a correction names its points and the largest move" {
     "correct A backsight 2 180-00-00",
   ])
     == [
+      "line 6: missing: setup B has no instrument height for point 4",
+      "line 6: missing: setup B has no target height for point 4",
       "line 9: corrected: setup A, which recomputes points 3-4; the largest move is 400.000, at point 4",
     ]
 }
@@ -75,8 +77,29 @@ test "a held setup says what it lacks" {
   ])
     == [
       "line 6: held: setup B can't place point 4, since {reason}",
+      "line 6: missing: setup B has no instrument height for point 4",
+      "line 6: missing: setup B has no target height for point 4",
       "line 9: held: setup C can't place point 5, since its station, point 4, is held",
+      "line 9: missing: setup C has no instrument height for point 5",
+      "line 9: missing: setup C has no target height for point 5",
       "line 12: refused: point 3 is already taken by line 5, which stands",
+    ]
+}
+
+test "only a setup's own shots need its heights" {
+  expect notices_after([
+    "setup B on 3",
+    "backsight 1 0-00-00",
+    "shot 4 0-00-00 90-00-00 10 target 1",
+    "shot 5 0-00-00 90-00-00 20",
+    "setup C on 5 height 1",
+    "backsight 1 0-00-00",
+    "shot 6 0-00-00 90-00-00 10 target 1",
+    "setup D on 6",
+  ])
+    == [
+      "line 6: missing: setup B has no instrument height for points 4-5",
+      "line 6: missing: setup B has no target height for point 5",
     ]
 }
 
