@@ -63,14 +63,17 @@ The proofs start from a book's lines once they've been read, and don't cover wha
 - A station or a backsight is the point that had its number when it was named, in the setup or in a correction. If there was none, nothing stands in for it.
 - After every line, each shot's position is the C code's answer for that shot's own observation, with its setup's own heights and direction, from where the station and backsight now are. A shot is held only if one of those two has no position, or the C code finds no direction.
 - A correction sets the values that it gives, and no others. The points recorded as recomputed are exactly those that depend on that setup, through stations and backsights, and no other point moves. A correction is refused, and changes nothing, exactly when it names a point that's unknown, or was shot from that setup or a later one.
+- A point with a position is found doubtful exactly when its setup rests on a reused number, through any number of stations and backsights. A reuse counts only if it came before the crew's line that named the point, and never against one that a correction gave.
+- A shot is found to be held exactly when it has no position, and to lack a height exactly when its own setup has none that it needs. Each of those findings, and each doubt, gets a notice on its setup's line. Writing the points' numbers and the reason into that notice is only tested.
 - Of the old module's points, `compare` lists exactly those that have no position, have no elevation or are 0.0005 or more away, each with the shift between its own two positions. Finding the old positions and working out a shift are only tested.
 
 ## What's only tested
 
-Reading the book, all of the C code, following the old module, the causes, the notices of held setups, a correction's largest move, the exit code for a held setup or a listed point, and all wording and printing.
+Reading the book, all of the C code, following the old module, the causes, why a setup is said to be held or doubtful, the order of the notices, a correction's largest move, the exit code for a held setup, a missing height or a listed point, and all wording and printing.
 
-- Generated books are compared with a model that has its own trigonometry (src/model.tests), for coordinates, the CSV, refusals, recomputed points, which lines get a notice, which points are listed and their distances. Each point's causes have to be the model's, word for word, with none added or missing.
+- Generated books are compared with a model that has its own trigonometry (src/model.tests), for coordinates, the CSV, refusals, recomputed points, which lines get a notice, which points are listed and their distances. Each point's causes, and the notices of doubtful setups and missing heights, have to be the model's, word for word, with none added or missing.
 - That model follows the rules for causes in NOTES.md. So src/moves.tests also plants one mistake of each kind in a sound traverse, and expects it to be the only cause of every move, among decoys that move nothing and beside an unrelated job. With no mistake, the coordinates have to be the old module's exactly.
+- src/notices.tests books a day's work twice, once with no number reused, and expects each point that comes out elsewhere to be named in a notice.
 
 The C code's answers are checked on every call for their count, and their positions for finite numbers.
 

@@ -20,8 +20,13 @@ fn reuse_by(line: Line, survey: Survey) -> Reuse? {
   if established.line < line.number { (number, line.number) } else { none }
 }
 
-// Returns the line of the last reuse that counts against the mark. `reuses` is sorted.
+// Returns the line of the last reuse that counts against the mark.
 fn last_reuse(mark: Mark, reuses: [Reuse]) -> Int? {
+  proved require reuses.is_sorted()
+  claim (result is not none)
+    == (mark.booked_on is some(named)
+      and any reuse in reuses { reuse.0 == mark.number and reuse.1 < named })
+
   booked_on = try mark.booked_on
   earlier = reuses[..reuses.partition_point(reuse => reuse < (mark.number, booked_on))]
   (number, line) = try earlier.last()
@@ -29,14 +34,47 @@ fn last_reuse(mark: Mark, reuses: [Reuse]) -> Int? {
 }
 
 fn doubt_about(role: Role, mark: Mark, reuses: [Reuse], earlier: [Doubt?]) -> Doubt? {
+  proved require reuses.is_sorted()
+
   reused_on = last_reuse(mark, reuses)
   is_inherited = mark.source is some(:shot(setup, _)) and earlier[setup] is not none
   if reused_on is none and not is_inherited { return none }
   Doubt { role, number: mark.number, reused_on }
 }
 
+// Whether a line gave the mark's number again, after it was taken and before the crew named it.
+spec fn was_reused(mark: Mark, replay: Replay) -> Bool {
+  mark.booked_on is some(booked_on)
+    and replay.survey.points.get(mark.number) is some(point)
+    and any refused in replay.refused {
+      point.line < refused.line.number < booked_on and match refused.line.entry {
+        :control(Control { number, .. }) | :shot(Shot { number, .. }) => number == mark.number
+        else => false
+      }
+    }
+}
+
+// Whether the setup at `index` stands or sights on a reused number, through any number of setups.
+pub spec fn rests_on_reuse(replay: Replay, index: Int) -> Bool {
+  decreases max(index, 0)
+
+  if index < 0 or index >= replay.survey.setups.size { return false }
+  placement = replay.survey.setups[index].placement
+  was_reused(placement.station, replay)
+    or (placement.backsight() is some(mark) and was_reused(mark, replay))
+    or (placement.station.source is some(:shot(parent, _))
+      and parent < index
+      and rests_on_reuse(replay, parent))
+    or (placement.backsight()?.source is some(:shot(sighted, _))
+      and sighted < index
+      and rests_on_reuse(replay, sighted))
+}
+
 // Returns, for each setup, why it's doubtful, if it is.
 pub fn by_setup(replay: Replay) -> List<Doubt?> {
+  claim result.size == replay.survey.setups.size
+  claim every index, doubt in result { (doubt is not none) == rests_on_reuse(replay, index) }
+
   reuses = replay.refused.filter_map(refused => reuse_by(refused.line, replay.survey)).sorted()
   var doubts = List<Doubt?>()
   for setup in replay.survey.setups {

@@ -94,6 +94,16 @@ pub fn list(replay: Replay) -> List<Notice> {
     any notice in result { notice.line == corrected.line and not notice.is_problem }
   }
 
+  // No point that rests on a reused number or lacks a height goes without a notice on its setup.
+  claim any warnings.find(_) returned found {
+    warnings.misses_none(found, replay) and every warning, _ in found {
+      any notice in result {
+        notice.line == replay.survey.setups[warning.setup].line
+          and notice.is_problem == (warning.trouble is :held | :doubtful(_))
+      }
+    }
+  }
+
   refusals = replay.refused.map(refused => {
     text = "refused: {describe_refusal(replay.survey, refused)}"
     Notice { line: refused.line.number, is_problem: true, text }

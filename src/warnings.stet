@@ -2,7 +2,7 @@
 import ./doubts { Doubt }
 import ./measures { PointNumber }
 import ./replay { Replay }
-import ./survey { Placement, Setup }
+import ./survey { Placement, Setup, Source }
 
 pub type Trouble = held | doubtful(Doubt) | no_height | no_target
 
@@ -29,14 +29,73 @@ fn troubles_of(setup: Setup, at: Size, doubt: Doubt?) -> List<Trouble> {
   troubles
 }
 
+// Whether the trouble is really that shot's.
+spec fn has_trouble(replay: Replay, setup: Size, at: Size, trouble: Trouble) -> Bool {
+  Setup { placement, shots, .. } = replay.survey.setups[setup]
+  match trouble {
+    :held => shots.positions[at] is none
+    :doubtful(_) => shots.positions[at] is not none and doubts.rests_on_reuse(replay, setup)
+    :no_height => placement.height is none
+    :no_target => placement.target is none and shots.observations[at].target is none
+  }
+}
+
+// Whether the point is listed for each trouble that it has. Any one doubt will do.
+spec fn is_listed(
+  warned: Map<Warning, List<PointNumber>>,
+  replay: Replay,
+  number: PointNumber,
+  source: Source,
+) -> Bool {
+  :shot(setup, at) = source else return true
+  every trouble: Trouble {
+    if has_trouble(replay, setup, at, trouble) {
+      any warning, numbers in warned {
+        warning.setup == setup and is_like(warning.trouble, trouble) and numbers.has(number)
+      }
+    }
+  }
+}
+
+spec fn is_like(a: Trouble, b: Trouble) -> Bool { a == b or (a, b) is (:doubtful(_), :doubtful(_)) }
+
+pub spec fn misses_none(warned: Map<Warning, List<PointNumber>>, replay: Replay) -> Bool {
+  every number, point in replay.survey.points { is_listed(warned, replay, number, point.source) }
+}
+
 // Returns each warning with its points, which are that setup's own. A setup's warnings keep the
 // order of troubles_of, since only the last of those differs between its shots.
 pub fn find(replay: Replay) -> Map<Warning, List<PointNumber>> {
+  claim misses_none(result, replay)
+
+  // No point is warned of without reason.
+  claim every warning, numbers in result {
+    every number in numbers {
+      replay.survey.points.get(number)?.source is some(:shot(setup, at))
+        and setup == warning.setup
+        and has_trouble(replay, setup, at, warning.trouble)
+    }
+  }
+
   setup_doubts = doubts.by_setup(replay)
   var warned = Map<Warning, List<PointNumber>>()
   for number, point in replay.survey.points {
+    invariant every done, seen in replay.survey.points {
+      _rest.has(done) or is_listed(warned, replay, done, seen.source)
+    }
+
     :shot(setup, at) = point.source else continue
-    for trouble in troubles_of(replay.survey.setups[setup], at, setup_doubts[setup]) {
+    spec before = warned
+    troubles = troubles_of(replay.survey.setups[setup], at, setup_doubts[setup])
+    for count, trouble in troubles {
+      invariant every warning, numbers in before {
+        warned.has(warning) and every listed in numbers { warned[warning].has(listed) }
+      }
+
+      invariant every added in troubles[..count] {
+        warned.get(Warning { setup, trouble: added }) is some(numbers) and numbers.has(number)
+      }
+
       warned.get_or_insert(Warning { setup, trouble }, []).push(number)
     }
   }
