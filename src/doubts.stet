@@ -1,5 +1,4 @@
-// Finds the setups that rest on a reused number. The book can't say which mark the crew meant by
-// it.
+// Finds the setups that rest on a reused number, where the crew could have meant either mark.
 import ./book { Control, Line, Shot }
 import ./measures { PointNumber }
 import ./replay { Replay }

@@ -40,7 +40,7 @@ spec fn has_trouble(replay: Replay, setup: Size, at: Size, trouble: Trouble) -> 
   }
 }
 
-// Whether the point is listed for each trouble that it has. Any one doubt will do.
+// Whether the point is listed for each trouble that it has, whatever reason a doubt gives.
 spec fn is_listed(
   warned: Map<Warning, List<PointNumber>>,
   replay: Replay,
