@@ -12,6 +12,9 @@ None.
 6. Where a book has no leftover, correction or reused number, the coordinates are the old module's.
 7. No point that rests on a reused number, through however many setups, is printed without a notice that names it, unless a correction has settled it.
 8. Every point whose own setup lacks a height that it needs is named in a notice.
+9. Checks and tolerances change no coordinate, move, cause or other notice.
+10. Every check gets exactly one notice, and the exit code is 0 only if all of them pass.
+11. No point that depends on a setup on a failed check's route is printed without a notice that names it.
 
 ## Other rules
 - A point depends on its own setup, and on all that the setup's station and backsight depend on. That's so whichever value is corrected, so a recomputed point may not move.
@@ -20,17 +23,24 @@ None.
 - A setup is doubtful if its station or backsight was reused before the line that names it, or was shot from a doubtful setup. No reuse counts against a point that an accepted `correct` line gives, though it can still come from a doubtful setup. This is judged after all corrections, and changes no coordinate or cause.
 - A doubtful setup gets one notice, on its own line and with its own points, unless it's held or has none. That names the station if it's a reason, and else the backsight, with the last reuse that counts against it, or else "is doubtful".
 - A shot that lacks a height keeps its northing and easting, and has no elevation. Its setup gets a "missing" notice for each such height, which lists its own points that need it, held or not, after all corrections. A setup that only stands on a point with no elevation gets none.
-- Notices are in the order of their lines. On one line, held or doubtful comes first, then the instrument height, then the target height.
+- A check makes no point and reuses no number, and its description is ignored. It's on the point that has its number at that line, even if the number was reused. It never causes a "missing" notice.
+- A check is refused for good if its setup has no direction yet, or else if its point isn't known at that line. Any other is judged after all corrections, and is held if either end has no position.
+- A leg runs from a setup's station, as corrected, to a point that it shot. A check's route is its own leg, and the legs back from its point and from its station, until the two ways meet at a point or each reaches a control point. Backsights are no part of it.
+- A check's miss and its allowances are compared after rounding to thousandths, as they're printed, and equal passes. An exact half can round either way. If either end has no elevation, only the plan is judged.
+- A check's ratio is its route's length over the unrounded plan miss, to the nearest whole number. It's left out if that miss prints as 0.000.
+- A setup is suspect if it observed a leg of a failed check's route, or if its station or backsight was shot from a suspect setup. A check that passes clears no suspicion and settles no doubt.
+- A suspect setup gets one notice, on its own line and with its own points, unless it's held or has none. That names the first failed check whose route it's on, else its station, else its backsight.
+- Notices are in the order of their lines. On one line, held or doubtful comes first, then suspect, then the instrument height, then the target height.
 - A station or a backsight has to be known at the line that names it. If it's entered later as a control point, a `correct` line ties the setup to it.
 - A backsight to an unknown point is still a reference direction, so its shots are held, and correcting the backsight places them. A shot with no direction before it in its setup is refused for good.
 - A setup may be corrected onto any control point, or a point from an earlier setup. A later point is refused, even if it doesn't depend on that setup.
-- The old module's replay skips `correct` lines.
+- The old module's replay skips `correct`, `tolerance` and `check` lines whole, so a check's own target height is never left over.
 - A backsight within 0.0005 of the station, on the plan, gives no direction, so its shots are held.
 - A point is listed if it moves by 0.0005 or more, or has no position or no elevation. A move of exactly 0.0005 can round either way. A distance is in three dimensions if both ends have an elevation, and otherwise on the plan.
 - The miss of a reused number is measured after all of the book's corrections. The reuse is a cause on the plan or in elevation only if it misses there, or if that can't be measured.
 - A point passes on only its nearest fault of each kind. So a point's causes are its own setup's, and then the nearest of each kind that came through its station and through its backsight. Each is the old module's fault at the shot that it stored last, and is named once. The plan and the elevation are traced apart, so a station that's only higher isn't blamed for a turn.
 - A station, direction or height that comes to the right one isn't a cause, and nor are instrument and target heights that are out by the same amount. Faults that cancel at a point aren't passed on. Positions and directions within 0.00000001 (of a unit or a degree) count as the same, except for a move that would then have no cause. A direction is still blamed if its setup is held, or if its shot is refused for want of one and the number was free.
-- A line that can't be understood stops the run with no report, since later shots could end up on the wrong setup. So do a repeated setup name, a correction of a setup that hasn't begun, a second direction in one setup, and a shot or a direction before any setup.
+- A line that can't be understood stops the run with no report, since later shots could end up on the wrong setup. So do a repeated setup name, a correction of a setup that hasn't begun, a second direction in one setup, a shot, a check or a direction before any setup, a check before any tolerance, and a negative number in a tolerance.
 - A book is UTF-8, with LF or CR LF line ends. Clauses come in the order that README.md shows.
-- A length is under a billion, so that a double still holds its thousandths, and a slope distance is above zero. A zenith angle above 180 degrees is a face-right reading.
+- A length is under a billion, so that a double still holds its thousandths, and a slope distance is above zero. A tolerance's `ppm` is written like a length, so it may have a fraction. A zenith angle above 180 degrees is a face-right reading.
 - `points` lists points by number, leaves out those that are held, and leaves an unknown elevation empty. If it can't write a notice, it prints no coordinates.
