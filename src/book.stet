@@ -12,6 +12,12 @@ pub data Direction { sighted: Sighted, circle: Degrees }
 
 pub data Shot { number: PointNumber, observation: Observation, description: Text }
 
+// How far a check may miss. On the plan it's also allowed `ppm` millionths of its route.
+pub data Tolerance { plan: Length, elevation: Length, ppm: F64 }
+
+// An observation of a known point, with the last tolerance that came before it.
+pub data Check { number: PointNumber, observation: Observation, tolerance: Tolerance }
+
 // New values for a setup, which is given by its place among the book's setups. What's none stays.
 pub data Correction {
   setup: Size,
@@ -21,12 +27,13 @@ pub data Correction {
   direction: Direction? = none,
 }
 
-// A direction or a shot belongs to the latest setup.
+// A direction, a shot or a check belongs to the latest setup.
 pub type Entry =
   | control(Control)
   | setup(SetupStart)
   | direction(Direction)
   | shot(Shot)
+  | check(Check)
   | correction(Correction)
 
 pub data Line { number: Int, entry: Entry }
@@ -62,6 +69,10 @@ fn Words.accept(edit self, keyword: Str) -> Bool {
   if @rest.first() != keyword { return false }
   _ = @rest.pop_front()
   true
+}
+
+fn Words.end(self) {
+  if @rest.first() is some(extra) { fail @mistake("'{extra}' doesn't belong here") }
 }
 
 fn Words.height(edit self) -> Length? {
@@ -103,14 +114,36 @@ fn Words.setup(edit self) -> SetupStart {
   SetupStart { name, station, height, target: @target() }
 }
 
-fn Words.shot(edit self, description: Str) -> Shot {
-  number = @point()
+fn Words.observation(edit self) -> Observation {
   circle = @angle("a circle reading")
   zenith = @angle("a zenith angle")
   slope_distance = @length("a slope distance")
   if slope_distance <= 0.0 { fail @mistake("a slope distance has to be above zero") }
-  observation = Observation { circle, zenith, slope_distance, target: @target() }
-  Shot { number, observation, description }
+  Observation { circle, zenith, slope_distance, target: @target() }
+}
+
+fn Words.shot(edit self, description: Str) -> Shot {
+  number = @point()
+  Shot { number, observation: @observation(), description }
+}
+
+fn Words.allowance(edit self, name: Str) -> Length {
+  allowance = @length(name)
+  if allowance < 0.0 { fail @mistake("{name} can't be negative") }
+  allowance
+}
+
+fn Words.tolerance(edit self) -> Tolerance {
+  plan = @allowance("a plan tolerance")
+  elevation = @allowance("an elevation tolerance")
+  ppm = if @accept("ppm") { @allowance("a number of parts per million") } else { 0.0 }
+  Tolerance { plan, elevation, ppm }
+}
+
+fn Words.check(edit self, in_force: Tolerance?) -> Check {
+  tolerance = in_force else fail @mistake("a tolerance has to come before this line")
+  number = @point()
+  Check { number, observation: @observation(), tolerance }
 }
 
 fn Words.correction(edit self, setups: Map<Text, Size>) -> Correction {
@@ -126,18 +159,25 @@ fn Words.correction(edit self, setups: Map<Text, Size>) -> Correction {
   Correction { setup, station, height, target, direction: @direction() }
 }
 
-fn Words.entry(edit self, description: Str?, setups: Map<Text, Size>) -> Entry {
+fn Words.entry(
+  edit self,
+  description: Str?,
+  setups: Map<Text, Size>,
+  tolerance: Tolerance?,
+) -> Entry {
   if @accept("control") { return :control(@control(description else "")) }
   if @accept("shot") { return :shot(@shot(description else "")) }
+  if @accept("check") { return :check(@check(tolerance)) }
   if description is not none {
-    fail @mistake("only a control point or a shot has a description")
+    fail @mistake("only a control point, a shot or a check has a description")
   }
 
   if @accept("setup") { return :setup(@setup()) }
   if @accept("correct") { return :correction(@correction(setups)) }
   :direction(
-    @direction()
-      else fail @mistake("a line begins with control, setup, backsight, azimuth, shot or correct")
+    @direction() else fail @mistake(
+      "a line begins with control, setup, backsight, azimuth, shot, check, tolerance or correct"
+    )
   )
 }
 
@@ -156,9 +196,9 @@ fn split_line(line: Int, text: Str) -> (Str, Str?) {
   (before, description)
 }
 
-// Notes a new setup's name, or checks that a direction or a shot has a setup to belong to.
+// Notes a new setup's name, or checks that a direction, a shot or a check has a setup to belong to.
 fn track_setups(edit setups: Map<Text, Size>, line: Line) {
-  if line.entry is :direction(_) | :shot(_) and setups.is_empty() {
+  if line.entry is :direction(_) | :shot(_) | :check(_) and setups.is_empty() {
     fail Mistake { line: line.number, message: "a setup has to come before this line" }
   }
 
@@ -170,8 +210,9 @@ fn track_setups(edit setups: Map<Text, Size>, line: Line) {
   setups[start.name] = setups.size
 }
 
+// A tolerance isn't among the lines that are returned, since each check carries its own.
 pub fn parse(text: Str) -> List<Line> {
-  var lines = List<Line>(), setups = Map<Text, Size>()
+  var lines = List<Line>(), setups = Map<Text, Size>(), tolerance: Tolerance? = none
   for index, line_text in text.lines() {
     number = index + 1
 
@@ -185,8 +226,14 @@ pub fn parse(text: Str) -> List<Line> {
 
     var words = Words { line: number, rest: Deque() }
     for word in fields.words() { words.rest.push_back(word) }
-    line = Line { number, entry: words.entry(description, setups) }
-    if words.rest.first() is some(extra) { fail words.mistake("'{extra}' doesn't belong here") }
+    if description is none and words.accept("tolerance") {
+      tolerance = words.tolerance()
+      words.end()
+      continue
+    }
+
+    line = Line { number, entry: words.entry(description, setups, tolerance) }
+    words.end()
     track_setups(edit setups, line)
     lines.push(line)
   }

@@ -45,12 +45,13 @@ test "blank lines and comments are skipped, but counted" {
 
 test "a line that can't be understood is named" {
   expect mistake_in("\nstation 1")
-    == "2: a line begins with control, setup, backsight, azimuth, shot or correct"
+    == "2: a line begins with control, setup, backsight, azimuth, shot, check, tolerance or correct"
 
   expect mistake_in("setup A on") == "1: expected a point number at the end of the line"
   expect mistake_in("setup A 1") == "1: expected 'on' and a point number after the setup's name"
   expect mistake_in("setup A on 1 traget 2") == "1: 'traget' doesn't belong here"
-  expect mistake_in(`setup A on 1 "hub"`) == "1: only a control point or a shot has a description"
+  expect mistake_in(`setup A on 1 "hub"`)
+    == "1: only a control point, a shot or a check has a description"
   expect mistake_in(`control 1 0 0 0 "pin`) == "1: the description has no closing quote"
   expect mistake_in(`control 1 0 0 0 "pin" 2`) == "1: only a comment may follow the description"
   expect mistake_in("setup A on 1\nshot 2 45.3 90-00-00 1")
@@ -74,4 +75,40 @@ test "every line's setup is beyond doubt" {
 test "a book with bare carriage returns isn't read as one comment" {
   expect mistake_in("# Lot 1\rcontrol 1 0 0 0\r")
     == "1: lines have to end with LF or CR LF, and not CR alone"
+}
+
+test "a check carries the last tolerance before it" {
+  start = "tolerance 1 2 ppm 3\nsetup A on 1\n"
+  line = "check 9 45-00-00 90-00-00 7 target 2.5 \"nail\"\n"
+  observation = Observation { circle: 45.0, zenith: 90.0, slope_distance: 7.0, target: 2.5 }
+  (between, tolerance) = each(
+    ("", Tolerance { plan: 1.0, elevation: 2.0, ppm: 3.0 }),
+    ("tolerance 0.5 0\n", Tolerance { plan: 0.5, elevation: 0.0, ppm: 0.0 }),
+    ("tolerance 0 0.5 ppm 2.5\n", Tolerance { plan: 0.0, elevation: 0.5, ppm: 2.5 }),
+  )
+
+  expect last_entry(start + between + line + "tolerance 9 9")
+    == :check(Check { number: 9, observation, tolerance })
+}
+
+test "a check needs a setup and a tolerance before it" {
+  line = "check 2 0-00-00 90-00-00 1"
+  expect mistake_in("tolerance 1 1\n{line}") == "2: a setup has to come before this line"
+  expect mistake_in("setup A on 1\n{line}\ntolerance 1 1")
+    == "2: a tolerance has to come before this line"
+}
+
+test "a tolerance or a check that can't be understood is named" {
+  expect mistake_in("tolerance -0.001 1") == "1: a plan tolerance can't be negative"
+  expect mistake_in("tolerance 1 -0.001") == "1: an elevation tolerance can't be negative"
+  expect mistake_in("tolerance 1 1 ppm -1") == "1: a number of parts per million can't be negative"
+  expect mistake_in("tolerance 1 1 20") == "1: '20' doesn't belong here"
+  expect mistake_in("tolerance 1")
+    == "1: expected an elevation tolerance such as 12.345 (under a billion) at the end of the line"
+
+  expect mistake_in(`tolerance 1 1 "urban"`)
+    == "1: only a control point, a shot or a check has a description"
+
+  expect mistake_in("tolerance 1 1\nsetup A on 1\ncheck 2 0-00-00 90-00-00 0")
+    == "3: a slope distance has to be above zero"
 }

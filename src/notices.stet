@@ -37,15 +37,21 @@ fn describe_refusal(survey: Survey, refused: Refused) -> Text {
       setup = survey.setups[refused.setups_begun - 1]
       "point {shot.number} was shot before setup {setup.name} had a reference direction"
     }
+    (:no_direction, :check(check)) => {
+      setup = survey.setups[refused.setups_begun - 1]
+      "point {check.number} was checked before setup {setup.name} had a reference direction"
+    }
     (:number_taken, :shot(shot)) => {
       attempt = survey.setups[refused.setups_begun - 1].shots.locate(shot.observation)
       describe_reuse(survey, shot.number, attempt)
     }
     (:number_taken, :control(control)) => describe_reuse(survey, control.number, control.position)
+    (:unknown_point(number), :check(_)) => "the check names point {number}, which isn't known"
     (:unknown_point(number), _) => "the correction names point {number}, which isn't known"
     (:later_point(number), _) =>
       "the correction names point {number}, which isn't from an earlier setup"
-    (:no_direction | :number_taken, _) => panic("only a point is refused for these reasons")
+    (:no_direction | :number_taken, _) =>
+      panic("only a point or a check is refused for these reasons")
   }
 }
 

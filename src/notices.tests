@@ -177,3 +177,21 @@ test "a point that a reused number puts in the wrong place is named" (legs: [Leg
       or problems.any(notice => notice.text.contains(" places point {number},"))
   }
 }
+
+test "a check that's refused stays refused" {
+  expect notices_after([
+    "tolerance 1 1",
+    "check 9 0-00-00 90-00-00 10",
+    "setup B on 3",
+    "check 9 0-00-00 90-00-00 10",
+    "check 1 0-00-00 90-00-00 100",
+    "control 9 1010 1000 50",
+    "correct B backsight 1 0-00-00",
+  ])
+    == [
+      "line 7: refused: the check names point 9, which isn't known",
+      "line 9: refused: point 9 was checked before setup B had a reference direction",
+      "line 10: refused: point 1 was checked before setup B had a reference direction",
+      "line 12: corrected: setup B, which recomputes no points",
+    ]
+}

@@ -35,6 +35,7 @@ static Step key_in(Entry entry) {
     step.stored = (PositionOrNone){true, from_xyz(mark)};
     break;
   }
+  case Entry_check:
   case Entry_correction:
     break;
   }

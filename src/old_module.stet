@@ -15,7 +15,7 @@ pub data Step {
 }
 
 pub port OldModule {
-  // Each call starts the module afresh. It has no setups to correct, so it skips corrections.
+  // Each call starts the module afresh. It has no checks or corrections, so it skips them.
   replay(entries: [Entry]) readonly -> List<Step>
     guarded claim result.size == entries.size
 }

@@ -54,6 +54,12 @@ test "a correction changes nothing" {
   expect last_stored(oriented + "correct A on 2\n" + east_to_3) == "1000.000 1100.000 49.500"
 }
 
+test "a check stores no point, and leaves no target height" {
+  text = oriented + "tolerance 0 0\ncheck 2 0-00-00 90-00-00 7 target 3\n"
+  expect last_stored(text) == "nowhere" and last_step(text).target == 2.0
+  expect shown(last_step(text + "setup B on 2").station) == "1100.000 1000.000 50.000"
+}
+
 test "replays share no points or globals" {
   results = tasks.map([oriented, "setup A on 1\n", oriented, "setup A on 1\n"], text => {
     last_stored(text + east_to_3)

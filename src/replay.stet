@@ -1,5 +1,5 @@
-// Replays a field book into a survey, and keeps a record of what was refused or corrected.
-import ./book { Control, Correction, Direction, Line, Mistake, Shot }
+// Replays a field book into a survey, and keeps a record of what was refused, corrected or checked.
+import ./book { Check, Control, Correction, Direction, Line, Mistake, Shot }
 import ./measures { PointNumber, Shift }
 import ./survey { Refusal, Survey }
 
@@ -14,7 +14,15 @@ pub data Corrected {
   furthest: (PointNumber, F64)?,
 }
 
-pub data Replay { survey: Survey, refused: List<Refused>, corrected: List<Corrected> }
+// A check that wasn't refused. It's judged once all of the book's corrections have been made.
+pub data Checked { line: Int, setup: Size, check: Check }
+
+pub data Replay {
+  survey: Survey,
+  refused: List<Refused>,
+  corrected: List<Corrected>,
+  checked: List<Checked>,
+}
 
 // The correction was made, and is recorded with just the points that depend on its setup.
 spec fn records_correction(
@@ -26,6 +34,7 @@ spec fn records_correction(
   survey.corrects(before.survey, after.survey, correction)
     and after.corrected.last() is some(record)
     and identical(after.corrected, before.corrected + [record])
+    and identical(after.checked, before.checked)
     and record.line == line
     and record.setup == correction.setup
     and survey.are_dependents(record.recomputed, before.survey, correction.setup)
@@ -68,12 +77,31 @@ fn Replay.orient(edit self, line: Int, direction: Direction) {
   @survey.orient(line, direction)
 }
 
+// The check is recorded with the latest setup, and nothing else has changed.
+spec fn records_check(before: Replay, after: Replay, line: Int, check: Check) -> Bool {
+  after.checked.last() is some(record)
+    and identical(after.checked, before.checked + [record])
+    and record.line == line
+    and record.setup == before.survey.setups.size - 1
+    and identical(record.check, check)
+    and identical(after.survey, before.survey)
+    and identical(after.refused, before.refused)
+    and identical(after.corrected, before.corrected)
+}
+
+fn Replay.check(edit self, line: Int, check: Check) {
+  if @survey.setups.last()?.placement.reference is none { fail Refusal.no_direction }
+  if not @survey.points.has(check.number) { fail Refusal.unknown_point(check.number) }
+  @checked.push(Checked { line, setup: @survey.setups.size - 1, check })
+}
+
 fn Replay.apply(edit self, line: Line) {
   match line.entry {
     :control(control) => @survey.add_control(line.number, control)
     :setup(start) => @survey.begin_setup(line.number, start)
     :direction(direction) => @orient(line.number, direction)
     :shot(shot) => @survey.shoot(line.number, shot)
+    :check(check) => @check(line.number, check)
     :correction(correction) => @correct(line.number, correction)
   }
 }
@@ -87,23 +115,30 @@ spec fn refuses(before: Replay, after: Replay, line: Line, refusal: Refusal) -> 
     and record.refusal == refusal
     and identical(after.survey, before.survey)
     and identical(after.corrected, before.corrected)
+    and identical(after.checked, before.checked)
 }
 
 // All that one line of a book does.
 spec fn follows(before: Replay, after: Replay, line: Line) -> Bool {
   (was, now) = (before.survey, after.survey)
   is_accepted = identical(after.refused, before.refused)
-  is_quiet = is_accepted and identical(after.corrected, before.corrected)
+  is_quiet = is_accepted
+    and identical(after.corrected, before.corrected)
+    and identical(after.checked, before.checked)
+
   match line.entry {
     :control(control) if was.points.has(control.number) =>
       refuses(before, after, line, :number_taken)
     :control(control) => is_quiet and survey.adds_control(was, now, line.number, control)
     :setup(start) => is_quiet and survey.begins_setup(was, now, line.number, start)
     :direction(direction) => is_quiet and survey.orients(was, now, line.number, direction)
-    :shot(_) if was.setups.last()?.placement.reference is none =>
+    :shot(_) | :check(_) if was.setups.last()?.placement.reference is none =>
       refuses(before, after, line, :no_direction)
     :shot(shot) if was.points.has(shot.number) => refuses(before, after, line, :number_taken)
     :shot(shot) => is_quiet and survey.adds_shot(was, now, line.number, shot)
+    :check(check) if not was.points.has(check.number) =>
+      refuses(before, after, line, :unknown_point(check.number))
+    :check(check) => records_check(before, after, line.number, check)
     :correction(correction) if survey.is_usable(was, correction) =>
       is_accepted and records_correction(before, after, line.number, correction)
     :correction(_) =>
@@ -135,6 +170,7 @@ spec fn leads_to(history: History, lines: [Line], end: Replay) -> Bool {
     and states[0].survey.points.is_empty()
     and states[0].refused.is_empty()
     and states[0].corrected.is_empty()
+    and states[0].checked.is_empty()
     and (every at, line in lines { follows(states[at], states[at + 1], line) })
     and identical(states[lines.size], end)
 }
@@ -164,7 +200,7 @@ pub fn Replay.of(lines: [Line]) -> Replay {
     every line in lines { is_accounted_for(line, result) }
   }
 
-  var replay = Replay { survey: Survey.new(), refused: [], corrected: [] }
+  var replay = Replay { survey: Survey.new(), refused: [], corrected: [], checked: [] }
   spec var history = History { states: [replay] }
   for at, line in lines {
     invariant leads_to(history, lines[..at], replay)

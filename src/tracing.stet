@@ -174,7 +174,7 @@ pub fn old_points(lines: [Line], survey: Survey, tolerance: F64) -> Map<PointNum
         shots = survey.setups[trace.setup].shots
         trace.store(survey, line, shot.number, point, () => shots.locate(shot.observation))
       }
-      :correction(_) => {}
+      :check(_) | :correction(_) => {}
     }
   }
 
