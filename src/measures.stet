@@ -12,6 +12,9 @@ pub data Position { north: Length, east: Length, elevation: Length? }
 // What the instrument read. `target` is a target height for this shot alone.
 pub data Observation { circle: Degrees, zenith: Degrees, slope_distance: Length, target: Length? }
 
+// The sine is negative on face right.
+pub fn Observation.plan_length(self) -> F64 { (@slope_distance * @zenith.to_radians().sin()).abs() }
+
 // A double holds a length of this size to a ten-millionth, so sums are still good to the
 // thousandths that are printed.
 const length_limit = 1_000_000_000.0
