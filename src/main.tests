@@ -157,9 +157,9 @@ const nail_moves = """
 
   """
 
-fn expect_report(text: Str, expected: Str) {
+fn expect_report(text: Str, expected: Str, exit_code: u8 = 1) {
   with_book(text, () => {
-    expect run_command("compare book") == CommandResult { exit_code: 1, stdout: expected }
+    expect run_command("compare book") == CommandResult { exit_code, stdout: expected }
   })
 }
 
@@ -334,4 +334,109 @@ test "each missing height lists the shots that still need it, held or not" with 
     """
 
   expect_report(text, expected)
+}
+
+// Lines 1 to 11. The last station is 40 due east of point 1.
+const open_traverse = """
+  control 1 1000 1000 100
+  control 2 1100 1000 100
+  tolerance 0.010 0.010 ppm 100
+  setup A on 1 height 1.5 target 1.5
+  backsight 2 0-00-00
+  shot 10 53-07-48.368 90-00-00 50 "nail"
+  setup B on 10 height 1.5 target 1.5
+  backsight 1 0-00-00
+  shot 11 306-52-11.632 90-00-00 30 "nail"
+  setup C on 11 height 1.5 target 1.5
+  backsight 10 0-00-00
+
+  """
+
+test "a traverse that closes needs no attention" with scenarios {
+  text = open_traverse + "check 1 270-00-00 90-00-00 40.020 \"monument\"\n"
+  expected = """
+    line 12: checked: point 1 from setup C misses by 0.020 on the plan (north +0.000, east -0.020, up +0.000) over 120.020, 1:6001
+
+    Points that differ from the old module's: 0 of 4
+
+    """
+
+  expect_report(text, expected, exit_code: 0)
+}
+
+test "a check that can't be judged says why" with scenarios {
+  text = """
+    control 1 1000 1000 100
+    control 2 1100 1000 100
+    tolerance 0.010 0.010
+    setup A on 1 height 1.5 target 1.5
+    check 2 0-00-00 90-00-00 100
+    backsight 2 0-00-00
+    check 9 90-00-00 90-00-00 50
+    setup B on 99 height 1.5 target 1.5
+    azimuth 0-00-00 0-00-00
+    check 1 270-00-00 90-00-00 50
+    control 9 1000 1050 100
+    setup C on 1 height 1.5 target 1.5
+    check 77 0-00-00 90-00-00 100
+
+    """
+
+  expected = """
+    line 5: refused: point 2 was checked before setup A had a reference direction
+    line 7: refused: the check names point 9, which isn't known
+    line 10: held: setup B can't check point 1
+    line 13: refused: point 77 was checked before setup C had a reference direction
+
+    Points that differ from the old module's: 0 of 3
+
+    """
+
+  expect_report(text, expected)
+}
+
+test "a check has its own target and tolerance, and needs no heights" with scenarios {
+  text = """
+    control 1 1000 1000 100
+    control 2 1100 1000 100
+    tolerance 0 0
+    setup A on 1 height 1.5 target 1.5
+    backsight 2 0-00-00
+    check 2 0-00-00 88-51-15.3 100.020 target 3.5
+    shot 10 0-00-00 90-00-00 60
+    tolerance 0.003 0 ppm 20
+    setup B on 10
+    backsight 1 0-00-00
+    check 2 180-00-00 90-00-00 39.995
+
+    """
+
+  expected = """
+    line 6: checked: point 2 from setup A misses by 0.000 on the plan (north +0.000, east +0.000, up +0.000) over 100.000
+    line 11: checked: point 2 from setup B misses by 0.005 on the plan (north -0.005, east +0.000, no elevation) over 99.995, 1:19999
+
+    Points that differ from the old module's: 0 of 3
+
+    """
+
+  expect_report(text, expected, exit_code: 0)
+}
+
+test "a check before any tolerance stops the run" with scenarios {
+  text = """
+    control 1 1000 1000 100
+    control 2 1100 1000 100
+    setup A on 1 height 1.5 target 1.5
+    backsight 2 0-00-00
+    check 2 0-00-00 90-00-00 100
+    tolerance 0.010 0.010
+
+    """
+
+  with_book(text, () => {
+    expect run_command(each("points book", "compare book")) == CommandResult {
+      exit_code: 2,
+      stderr: "stood: line 5: a tolerance has to come before this line\n",
+    }
+  })
 }

@@ -49,8 +49,15 @@ pub fn parse_angle(text: Str) -> Degrees? {
   Degrees.of(F64(degrees) + F64(minutes) / 60.0 + seconds / 3600.0)
 }
 
+pub fn round_length(length: F64) -> F64 { length.round_to(3) }
+
 // Rounding first keeps a tiny negative number from printing as -0.000.
-pub fn format_length(length: F64) -> Text { length.round_to(3).to_fixed(3) }
+pub fn format_length(length: F64) -> Text { round_length(length).to_fixed(3) }
+
+pub fn signed(length: F64) -> Text {
+  text = format_length(length)
+  if text.starts_with("-") { text } else { "+{text}" }
+}
 
 // How far one position is from another. `up` is none unless both have an elevation.
 pub data Shift { north: F64, east: F64, up: F64? }
@@ -65,8 +72,10 @@ pub fn Shift.between(from: Position, to: Position) -> Shift {
   Shift { north: to.north - from.north, east: to.east - from.east, up }
 }
 
+pub fn Shift.plan_distance(self) -> F64 { @north.hypot(@east) }
+
 // In three dimensions, or on the plan if there's no difference in elevation to be had.
 pub fn Shift.distance(self) -> F64 {
-  level = @north.hypot(@east)
+  level = @plan_distance()
   if @up is some(rise) { level.hypot(rise) } else { level }
 }

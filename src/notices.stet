@@ -1,6 +1,8 @@
-// Tells the reader about each line that was refused, each correction and each setup's warnings.
+// Tells the reader about each line that was refused, each correction and check, and each setup's
+// warnings.
+import ./checks { Closure, Verdict }
 import ./doubts { Doubt }
-import ./measures { PointNumber, Position, Shift, format_length }
+import ./measures { PointNumber, Position, Shift, format_length, round_length, signed }
 import ./replay { Corrected, Refused, Replay }
 import ./survey { Mark, Placement, Setup, Survey }
 import ./warnings { Warning }
@@ -62,6 +64,24 @@ fn describe_correction(survey: Survey, corrected: Corrected) -> Text {
   "{text}; the largest move is {format_length(distance)}, at point {number}"
 }
 
+fn describe_miss(closure: Closure) -> Text {
+  (miss, plan) = (closure.miss, closure.miss.plan_distance())
+  up = miss.up.map(rise => "up {signed(rise)}") else "no elevation"
+  parts = "north {signed(miss.north)}, east {signed(miss.east)}, {up}"
+  text = "{format_length(plan)} on the plan ({parts}) over {format_length(closure.length)}"
+  if round_length(plan) == 0.0 { text } else { "{text}, 1:{(closure.length / plan).to_fixed(0)}" }
+}
+
+fn describe_check(survey: Survey, verdict: Verdict) -> Text {
+  (name, number) = (survey.setups[verdict.checked.setup].name, verdict.checked.check.number)
+  closure = verdict.closure else return "held: setup {name} can't check point {number}"
+  text = "point {number} from setup {name} misses by {describe_miss(closure)}"
+  if closure.passes() { return "checked: {text}" }
+  plan = format_length(closure.allowed.plan)
+  elevation = format_length(closure.allowed.elevation)
+  "failed: {text}; allowed {plan} on the plan and {elevation} in elevation"
+}
+
 fn mark_trouble(survey: Survey, role: Str, mark: Mark) -> Text? {
   if mark.source is none { return "its {role}, point {mark.number}, wasn't known" }
   if survey.position(mark.number) is none { return "its {role}, point {mark.number}, is held" }
@@ -120,13 +140,19 @@ pub fn list(replay: Replay) -> List<Notice> {
     Notice { line: corrected.line, is_problem: false, text }
   })
 
+  verdicts = checks.judge(replay)
+  judged = verdicts.map(verdict => {
+    text = describe_check(replay.survey, verdict)
+    Notice { line: verdict.checked.line, is_problem: not verdict.passes(), text }
+  })
+
   warned = warnings.find(replay).map((warning, numbers) => {
     text = describe_warning(replay.survey, warning, numbers)
     line = replay.survey.setups[warning.setup].line
     Notice { line, is_problem: warnings.is_problem(warning.trouble), text }
   })
 
-  notices = refusals + corrections + warned
+  notices = refusals + corrections + judged + warned
   prove every at, refused in replay.refused {
     notices[at].line == refused.line.number and notices[at].is_problem
   }

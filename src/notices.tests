@@ -195,3 +195,19 @@ test "a check that's refused stays refused" {
       "line 12: corrected: setup B, which recomputes no points",
     ]
 }
+
+test "a check says how it misses, and a failed one what was allowed" {
+  expect notices_after([
+    "tolerance 0.004 0.020 ppm 10",
+    "check 2 0-00-00 90-00-00 100.0004 target 1.5",
+    "check 2 0-00-00 90-00-00 100.0006 target 1.5",
+    "check 2 0-00-00 90-00-00 100 target 1.521",
+    "check 1 90-00-00 0-00-00 1",
+  ]).filter(notice => notice.contains("misses"))
+    == [
+      "line 7: checked: point 2 from setup A misses by 0.000 on the plan (north +0.000, east +0.000, up +0.000) over 100.000",
+      "line 8: checked: point 2 from setup A misses by 0.001 on the plan (north +0.001, east +0.000, up +0.000) over 100.001, 1:166668",
+      "line 9: failed: point 2 from setup A misses by 0.000 on the plan (north +0.000, east +0.000, up -0.021) over 100.000; allowed 0.005 on the plan and 0.020 in elevation",
+      "line 10: failed: point 1 from setup A misses by 0.000 on the plan (north +0.000, east +0.000, up +0.500) over 0.000; allowed 0.004 on the plan and 0.020 in elevation",
+    ]
+}

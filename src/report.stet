@@ -1,15 +1,10 @@
 // Words the comparison for a surveyor.
 import printf
 import ./faults { Cause }
-import ./measures { Position, Shift, format_length }
+import ./measures { Position, Shift, format_length, signed }
 import ./moves { Comparison, Move }
 import ./notices { Notice }
 import ./survey { Survey }
-
-fn signed(length: F64) -> Text {
-  text = format_length(length)
-  if text.starts_with("-") { text } else { "+{text}" }
-}
 
 fn format_shift(shift: Shift) -> Text {
   up = shift.up.map(rise => ", up {signed(rise)}") else ""

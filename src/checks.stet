@@ -1,0 +1,55 @@
+// Judges each check against its tolerance, as the survey stands after all corrections.
+import ./book { Tolerance }
+import ./measures { Shift, round_length }
+import ./replay { Checked, Replay }
+import ./routes { Leg, Routes, leg_to }
+import ./survey { Survey }
+
+pub data Allowance { plan: F64, elevation: F64 }
+
+// `miss` is from the point to where the check puts it, and `length` is that of the check's route.
+// The ways back from the point and from the check's station meet at `meeting`.
+pub data Closure { miss: Shift, length: F64, allowed: Allowance, meeting: Leg? }
+
+// A check has no closure if it's held.
+pub data Verdict { checked: Checked, closure: Closure? }
+
+fn allowance(tolerance: Tolerance, length: F64) -> Allowance {
+  Allowance {
+    plan: tolerance.plan + tolerance.ppm * length / 1_000_000.0,
+    elevation: tolerance.elevation,
+  }
+}
+
+// This compares the figures as they're printed, so a notice never contradicts itself.
+fn is_within(miss: F64, allowed: F64) -> Bool { round_length(miss.abs()) <= round_length(allowed) }
+
+pub fn Closure.passes(self) -> Bool {
+  is_within(@miss.plan_distance(), @allowed.plan)
+    and (@miss.up.map(rise => is_within(rise, @allowed.elevation)) else true)
+}
+
+pub fn Verdict.passes(self) -> Bool { @closure is some(closure) and closure.passes() }
+
+fn closure_of(survey: Survey, ways: Routes, checked: Checked) -> Closure? {
+  (setup, check) = (survey.setups[checked.setup], checked.check)
+  known = try survey.position(check.number)
+  observed = try setup.shots.locate(check.observation)
+  point = leg_to(survey.points[check.number].source)
+  route = ways.between(point, leg_to(setup.placement.station.source))
+  length = route.length + check.observation.plan_length()
+  Closure {
+    miss: Shift.between(known, observed),
+    length,
+    allowed: allowance(check.tolerance, length),
+    meeting: route.meeting,
+  }
+}
+
+// In the order of the book.
+pub fn judge(replay: Replay) -> List<Verdict> {
+  ways = Routes.of(replay.survey.setups)
+  replay.checked.map(checked => {
+    Verdict { checked, closure: closure_of(replay.survey, ways, checked) }
+  })
+}
