@@ -5,6 +5,7 @@ import ./doubts { Doubt }
 import ./measures { PointNumber, Position, Shift, format_length, round_length, signed }
 import ./replay { Corrected, Refused, Replay }
 import ./survey { Mark, Placement, Setup, Survey }
+import ./suspects { Suspicion }
 import ./warnings { Warning }
 
 // A problem is something that the book still has to put right.
@@ -99,12 +100,20 @@ fn why_doubtful(doubt: Doubt) -> Text {
   "its {doubt.role.name}, point {doubt.number}, {reason}"
 }
 
+fn why_suspect(suspicion: Suspicion) -> Text {
+  match suspicion {
+    :on_route(line) => "is on the route of the failed check on line {line}"
+    :inherited(role, number) => "its {role.name}, point {number}, is suspect"
+  }
+}
+
 fn describe_warning(survey: Survey, warning: Warning, numbers: [PointNumber]) -> Text {
   Setup { name, placement, .. } = survey.setups[warning.setup]
   points = format_points(numbers)
   match warning.trouble {
     :held => "held: setup {name} can't place {points}, since {why_held(survey, placement)}"
     :doubtful(doubt) => "doubtful: setup {name} places {points}, but {why_doubtful(doubt)}"
+    :suspect(suspicion) => "suspect: setup {name} places {points}, but {why_suspect(suspicion)}"
     :no_height => "missing: setup {name} has no instrument height for {points}"
     :no_target => "missing: setup {name} has no target height for {points}"
   }
@@ -121,11 +130,11 @@ pub fn list(replay: Replay) -> List<Notice> {
   }
 
   // No point that rests on a reused number or lacks a height goes without a notice on its setup.
-  claim any warnings.find(_) returned found {
+  claim any warnings.find(_, _) returned found {
     warnings.misses_none(found, replay) and every warning, _ in found {
       any notice in result {
         notice.line == replay.survey.setups[warning.setup].line
-          and notice.is_problem == (warning.trouble is :held | :doubtful(_))
+          and notice.is_problem == (warning.trouble is :held | :doubtful(_) | :suspect(_))
       }
     }
   }
@@ -146,7 +155,7 @@ pub fn list(replay: Replay) -> List<Notice> {
     Notice { line: verdict.checked.line, is_problem: not verdict.passes(), text }
   })
 
-  warned = warnings.find(replay).map((warning, numbers) => {
+  warned = warnings.find(replay, verdicts).map((warning, numbers) => {
     text = describe_warning(replay.survey, warning, numbers)
     line = replay.survey.setups[warning.setup].line
     Notice { line, is_problem: warnings.is_problem(warning.trouble), text }

@@ -211,3 +211,47 @@ test "a check says how it misses, and a failed one what was allowed" {
       "line 10: failed: point 1 from setup A misses by 0.000 on the plan (north +0.000, east +0.000, up +0.500) over 0.000; allowed 0.004 on the plan and 0.020 in elevation",
     ]
 }
+
+fn suspects_after(lines: [Str]) -> List<Text> {
+  notices_after(lines).filter(notice => notice.contains("suspect"))
+}
+
+test "a suspect setup names a failed check before its station, and that before its backsight" {
+  lines = """
+    tolerance 0 0
+    check 2 0-00-00 90-00-00 99
+    shot 4 180-00-00 90-00-00 10
+    setup B on 3
+    backsight 4 0-00-00
+    shot 5 0-00-00 90-00-00 10
+    """
+
+  first =
+    "line 3: suspect: setup A places points 3-4, but is on the route of the failed check on line 7"
+  start = "line 9: suspect: setup B places point 5, but"
+  (last_line, reason) = each(
+    ("check 5 0-00-00 90-00-00 9", "is on the route of the failed check on line 12"),
+    ("check 5 0-00-00 90-00-00 10", "its station, point 3, is suspect"),
+    ("correct B on 1", "its backsight, point 4, is suspect"),
+  )
+
+  expect suspects_after([lines, last_line]) == [first, "{start} {reason}"]
+}
+
+test "a held setup isn't called suspect, and a held or refused check makes none so" {
+  lines = """
+    tolerance 0 0
+    check 9 0-00-00 90-00-00 10
+    setup B on 3
+    backsight 99 0-00-00
+    shot 4 0-00-00 90-00-00 10
+    check 1 0-00-00 90-00-00 10
+    setup C on 3
+    backsight 1 0-00-00
+    """
+
+  expect suspects_after([lines]).is_empty()
+  expect suspects_after([lines, "check 1 0-00-00 90-00-00 10"]) == [
+    "line 3: suspect: setup A places point 3, but is on the route of the failed check on line 14",
+  ]
+}

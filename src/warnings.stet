@@ -1,26 +1,29 @@
 // Finds the points that can't be taken as they stand, and the setup that's to blame for each.
+import ./checks { Verdict }
 import ./doubts { Doubt }
 import ./measures { PointNumber }
 import ./replay { Replay }
 import ./survey { Placement, Setup, Source }
+import ./suspects { Suspicion }
 
-pub type Trouble = held | doubtful(Doubt) | no_height | no_target
+pub type Trouble = held | doubtful(Doubt) | suspect(Suspicion) | no_height | no_target
 
 // Some jobs need no elevations, so a book may leave out its heights.
 pub table is_problem(trouble: Trouble) -> Bool {
-  :held or :doubtful(_)    => true
-  :no_height or :no_target => false
+  :held or :doubtful(_) or :suspect(_) => true
+  :no_height or :no_target             => false
 }
 
 pub data Warning { setup: Size, trouble: Trouble }
 
 // What's wrong with the setup's shot at `at`, in the order of the notices.
-fn troubles_of(setup: Setup, at: Size, doubt: Doubt?) -> List<Trouble> {
+fn troubles_of(setup: Setup, at: Size, doubt: Doubt?, suspicion: Suspicion?) -> List<Trouble> {
   var troubles = List<Trouble>()
   if setup.shots.positions[at] is none {
     troubles.push(:held)
-  } else if doubt is some(reason) {
-    troubles.push(:doubtful(reason))
+  } else {
+    if doubt is some(reason) { troubles.push(:doubtful(reason)) }
+    if suspicion is some(reason) { troubles.push(:suspect(reason)) }
   }
 
   Placement { height, target, .. } = setup.placement
@@ -35,6 +38,7 @@ spec fn has_trouble(replay: Replay, setup: Size, at: Size, trouble: Trouble) -> 
   match trouble {
     :held => shots.positions[at] is none
     :doubtful(_) => shots.positions[at] is not none and doubts.rests_on_reuse(replay, setup)
+    :suspect(_) => shots.positions[at] is not none
     :no_height => placement.height is none
     :no_target => placement.target is none and shots.observations[at].target is none
   }
@@ -65,7 +69,7 @@ pub spec fn misses_none(warned: Map<Warning, List<PointNumber>>, replay: Replay)
 
 // Returns each warning with its points, which are that setup's own. A setup's warnings keep the
 // order of troubles_of, since only the last of those differs between its shots.
-pub fn find(replay: Replay) -> Map<Warning, List<PointNumber>> {
+pub fn find(replay: Replay, verdicts: [Verdict]) -> Map<Warning, List<PointNumber>> {
   claim misses_none(result, replay)
 
   // No point is warned of without reason.
@@ -78,6 +82,7 @@ pub fn find(replay: Replay) -> Map<Warning, List<PointNumber>> {
   }
 
   setup_doubts = doubts.by_setup(replay)
+  suspicions = suspects.by_setup(replay.survey, verdicts)
   var warned = Map<Warning, List<PointNumber>>()
   for number, point in replay.survey.points {
     invariant every done, seen in replay.survey.points {
@@ -86,7 +91,7 @@ pub fn find(replay: Replay) -> Map<Warning, List<PointNumber>> {
 
     :shot(setup, at) = point.source else continue
     spec before = warned
-    troubles = troubles_of(replay.survey.setups[setup], at, setup_doubts[setup])
+    troubles = troubles_of(replay.survey.setups[setup], at, setup_doubts[setup], suspicions[setup])
     for count, trouble in troubles {
       invariant every warning, numbers in before {
         warned.has(warning) and every listed in numbers { warned[warning].has(listed) }
