@@ -18,11 +18,16 @@ type Aim = backsight(Number, Angle) | azimuth(Angle, Angle)
 data Sight { number: Number, circle: Angle, tilt: Small, length: Small, target: Small? }
 data Values { station: Number, height: Small?, target: Small?, aim: Aim? }
 
+// In tens, units and tenths of the route, so that a check drawn at random often passes.
+data Limits { plan: Number, elevation: Number, growth: Small? }
+
 type Action =
   | control(Number, spot: Small, level: Small)
   | setup(Values, early: Sight?, first: Sight)
   | shot(Sight)
   | correct(setup: u8, station: Number?, height: Small?, target: Small?, aim: Aim?)
+  | tolerance(Limits)
+  | check(Sight)
 
 data Place { north: F64, east: F64, elevation: F64? }
 type Origin = known(Place) | seen(setup: Int, Sight)
@@ -46,6 +51,9 @@ data Memory {
 // One time that the old module stored a point, and what it remembered then.
 data Write { number: Int, line: Int, place: Place, origin: Origin, memory: Memory }
 
+// A check that wasn't refused.
+data Tie { line: Int, setup: Int, sight: Sight, limits: Limits }
+
 type Model {
   lines: List<Text> = [],
   stands: List<Stand> = [],
@@ -61,6 +69,8 @@ type Model {
   recomputed: List<List<Int>> = [],
   corrected_lines: List<Int> = [],
   largest_moves: List<F64?> = [],
+  limits: Limits? = none,
+  ties: List<Tie> = [],
   // The old module.
   writes: List<Write> = [],
   last_writes: Map<Int, Int> = Map(),
@@ -171,9 +181,30 @@ fn Model.control(edit self, number: Int, spot: Int, level: Int) {
   @write(number, place, :known(place))
 }
 
-fn Model.shoot(edit self, sight: Sight) {
+fn sight_words(sight: Sight) -> Text {
   reading = "{sight.circle}-00-00 {90 - sight.tilt}-00-00 {sight.length * 10}"
-  @lines.push("shot {sight.number} {reading}{clause("target", sight.target)}")
+  "{sight.number} {reading}{clause("target", sight.target)}"
+}
+
+fn Model.tolerate(edit self, limits: Limits) {
+  ppm = clause("ppm", limits.growth.map(tenths => tenths * 100_000))
+  @lines.push("tolerance {limits.plan * 10} {limits.elevation}{ppm}")
+  @limits = limits
+}
+
+fn Model.tie_in(edit self, sight: Sight) {
+  limits = @limits else panic("every book begins with a tolerance")
+  @lines.push("check {sight_words(sight)}")
+  setup = @stands.size - 1
+  if @stands[setup].values.aim is none or not @knows(sight.number) {
+    @refused_lines.push(@lines.size)
+  } else {
+    @ties.push(Tie { line: @lines.size, setup, sight, limits })
+  }
+}
+
+fn Model.shoot(edit self, sight: Sight) {
+  @lines.push("shot {sight_words(sight)}")
   latest = @stands.size - 1
   @establish(sight.number, :seen(latest, sight), @stands[latest].values.aim is not none)
 
@@ -268,6 +299,7 @@ fn Model.correct(
 
 fn modelled(actions: [Action]) -> Model {
   var model = Model {}
+  model.tolerate(Limits { plan: 3, elevation: 2, growth: 2 })
   model.control(0, 1, 1)
   model.control(1, 2, 2)
   model.set_up(Values { station: 0, height: 1, target: 2, aim: :backsight(1, 0) }, none)
@@ -279,6 +311,8 @@ fn modelled(actions: [Action]) -> Model {
         model.shoot(first)
       }
       :shot(sight) => model.shoot(sight)
+      :tolerance(limits) => model.tolerate(limits)
+      :check(sight) => model.tie_in(sight)
       :correct(setup, station, height, target, aim) => {
         model.correct(Int(setup) % model.stands.size, station, height, target, aim)
       }
@@ -442,6 +476,77 @@ fn Model.doubt(self, setup: Int) -> Text? {
   none
 }
 
+// The shots from a placed point back to control, each by its number and its setup.
+fn Model.way_back(self, number: Int) -> List<(Int, Int)> {
+  :seen(setup, _) = @origins[number] else return []
+  @way_back(@stands[setup].values.station) + [(number, setup)]
+}
+
+// Where each leg of a check's route ends, and the setup that observed it.
+fn Model.route(self, tie: Tie) -> List<(Place?, Int)> {
+  (one, other) = (@way_back(tie.sight.number), @way_back(@stands[tie.setup].values.station))
+  apart = (one + other).filter(leg => not (one.has(leg) and other.has(leg)))
+  apart.map(((number, setup)) => (@place(number), setup))
+    + [(@locate(:seen(tie.setup, tie.sight)), tie.setup)]
+}
+
+fn plan_distance(from: Place?, to: Place?) -> F64 {
+  (some(start), some(end)) = (from, to) else panic("a route's points are placed")
+  (end.north - start.north).hypot(end.east - start.east)
+}
+
+fn thousandths(length: F64) -> Int { (length * 1000.0).round().to_int() else panic("it's small") }
+
+fn printed(length: F64, plus: Str = "") -> Text {
+  count = thousandths(length)
+  "{if count < 0 { "-" } else { plus }}{count.abs() / 1000}.{(count.abs() % 1000).zero_pad(3)}"
+}
+
+// `nudge` decides a ratio that's an exact half.
+fn Model.tie_notice(self, tie: Tie, nudge: F64 = 0.0) -> Text {
+  number = tie.sight.number
+  (some(known), some(seen)) = (@place(number), @locate(:seen(tie.setup, tie.sight)))
+    else return "held: setup S{tie.setup} can't check point {number}"
+
+  over = @route(tie).sum(((end, setup)) => plan_distance(@station(setup), end))
+  miss = plan_distance(known, seen)
+  allowed = F64(tie.limits.plan * 10) + F64(tie.limits.growth else 0) * over / 10.0
+  var passes = thousandths(miss) <= thousandths(allowed), up = "no elevation"
+  if (known.elevation, seen.elevation) is (some(low), some(high)) {
+    up = "up {printed(high - low, "+")}"
+    if thousandths(high - low).abs() > tie.limits.elevation * 1000 { passes = false }
+  }
+
+  (north, east) = (printed(seen.north - known.north, "+"), printed(seen.east - known.east, "+"))
+  var text = "point {number} from setup S{tie.setup} misses by {printed(miss)} on the plan"
+  text += " (north {north}, east {east}, {up}) over {printed(over)}"
+  if thousandths(miss) > 0 { text += ", 1:{(over / miss + nudge).round()}" }
+  if passes { return "checked: {text}" }
+  "failed: {text}; allowed {printed(allowed)} on the plan and {tie.limits.elevation}.000 in elevation"
+}
+
+// Why a setup that isn't held is suspect, if it is.
+fn Model.suspicion(self, setup: Int) -> Text? {
+  for tie in @ties {
+    if @tie_notice(tie).starts_with("failed") and @route(tie).any(leg => leg.1 == setup) {
+      return "is on the route of the failed check on line {tie.line}"
+    }
+  }
+
+  values = @stands[setup].values
+  for (role, named) in [
+    ("station", some(Int(values.station))),
+    ("backsight", backsight_of(values.aim)),
+  ] {
+    number = named else continue
+    if @origins[number] is :seen(from, _) and @suspicion(from) is not none {
+      return "its {role}, point {number}, is suspect"
+    }
+  }
+
+  none
+}
+
 fn listed(numbers: [Int]) -> Text {
   firsts = numbers.filter(number => not numbers.has(number - 1)).sorted()
   lasts = numbers.filter(number => not numbers.has(number + 1)).sorted()
@@ -466,6 +571,10 @@ fn Model.setup_notices(self, setup: Int) -> List<Told> {
     told.push((line, true, "doubtful: setup S{setup} places {listed(own)}, but {reason}"))
   }
 
+  if @place(own[0]) is not none and @suspicion(setup) is some(reason) {
+    told.push((line, true, "suspect: setup S{setup} places {listed(own)}, but {reason}"))
+  }
+
   values = @stands[setup].values
   untargeted = own.filter(number => @origins[number] is :seen(_, sight) and sight.target is none)
   for (part, booked, needing) in [
@@ -485,9 +594,18 @@ fn check_notices(model: Model, replay: Replay) {
   for line in model.refused_lines { expected.push((line, true, "refused")) }
   for line in model.corrected_lines { expected.push((line, false, "corrected")) }
   for setup in 0..model.stands.size { expected += model.setup_notices(setup) }
-  found = notices.list(replay).map(notice => {
+  noticed = notices.list(replay)
+  for tie in model.ties {
+    texts = [-1e-6, 1e-6].map(nudge => model.tie_notice(tie, nudge))
+    expect noticed.any(notice => notice.line == tie.line and texts.has(notice.text))
+    kind = texts[0].cut(':').0
+    expected.push((tie.line, kind != "checked", kind))
+  }
+
+  found = noticed.map(notice => {
     kind = notice.text.cut(':').0
-    text: Text = if kind is "refused" | "corrected" | "held" { kind } else { notice.text }
+    is_whole = kind is not "refused" | "corrected" | "held" | "checked" | "failed"
+    text: Text = if is_whole { notice.text } else { kind }
     (notice.line, notice.is_problem, text)
   })
 
@@ -629,6 +747,14 @@ fn crowded_book(edit rng: Rng) -> List<Action> {
         :correct(setup, none, none, none, any_aim(edit rng, below: 8)),
       ]))
     }
+
+    for _ in 0..rng.below(3) {
+      limits = Limits { plan: rng.below(8), elevation: rng.below(8), growth: any_height(edit rng) }
+      number = rng.below(station + 2)
+      actions.push(
+        mostly<Action>(edit rng, :check(any_sight(edit rng, number)), :tolerance(limits))
+      )
+    }
   }
 
   actions
@@ -638,4 +764,28 @@ test "a crowded traverse agrees with the model" (seed: u64) {
   set_time_limit(120s)
   var rng = random.new(seed)
   for _ in 0..20 { check(crowded_book(edit rng)) }
+}
+
+// All that the two commands print, a line at a time.
+fn outputs(book_lines: [Text]) -> List<Text> {
+  lines = book.parse(book_lines.join("\n"))
+  replay = Replay.of(lines)
+  compared = report.format(replay.survey, moves.compare(lines, replay.survey), [])
+  notices.list(replay).map(notice => notice.shown()) + [compared, coordinates.to_csv(replay.survey)]
+}
+
+test "checks and tolerances add their own notices, and change nothing else" (seed: u64) {
+  set_time_limit(120s)
+  var rng = random.new(seed)
+  lines = modelled(crowded_book(edit rng)).lines
+  without: List<Text> =
+    lines.map(line => if line.cut(' ').0 is "check" | "tolerance" { "" } else { line })
+  var rest = outputs(lines).filter(text => not text.contains(": suspect: "))
+  for index, line in lines {
+    if not line.starts_with("check") { continue }
+    at = rest.find_where(text => text.starts_with("line {index + 1}: "))
+    _ = rest.remove(at else panic("a check has no notice"))
+  }
+
+  expect rest == outputs(without)
 }
