@@ -7,7 +7,109 @@ import ./survey { Setup, Source }
 pub data Leg { setup: Size, at: Size }
 
 pub fn leg_to(source: Source?) -> Leg? {
+  claim match source {
+    some(:shot(setup, at)) => result is some(leg) and leg.setup == setup and leg.at == at
+    some(:control(_)) | none => result is none
+  }
+
   if source is some(:shot(setup, at)) { Leg { setup, at } } else { none }
+}
+
+// The point that a setup stands on. A survey's setups never stand on a later one's point.
+pub spec fn station_of(setups: [Setup], setup: Size) -> Leg? {
+  claim if result is some(leg) { leg.setup < setup }
+
+  leg = try leg_to(setups.get(setup)?.placement.station.source)
+  if leg.setup < setup { leg } else { none }
+}
+
+// The leg that `setup` observed on the way back from a point, if there is one.
+pub spec fn leg_from(setups: [Setup], point: Leg?, setup: Int) -> Leg? {
+  decreases (point?.setup else -1) + 1
+  claim if result is some(leg) { leg.setup == setup and setup <= (point?.setup else -1) }
+
+  last = try point
+  if last.setup == setup { last } else { leg_from(setups, station_of(setups, last.setup), setup) }
+}
+
+// Whether the way back from `point` takes in `other`. Every way ends at control.
+pub spec fn leads_to(setups: [Setup], point: Leg?, other: Leg?) -> Bool {
+  if other is some(leg) { leg_from(setups, point, leg.setup) == leg } else { true }
+}
+
+// The same, if that leg is on the ways back from both points.
+pub spec fn shared_leg(setups: [Setup], from: Leg?, to: Leg?, setup: Size) -> Leg? {
+  leg = leg_from(setups, from, setup)
+  if leg == leg_from(setups, to, setup) { leg } else { none }
+}
+
+spec fn depth_of(setups: [Setup], point: Leg?) -> Int {
+  decreases (point?.setup else -1) + 1
+  claim result >= 0
+
+  if point is some(last) { depth_of(setups, station_of(setups, last.setup)) + 1 } else { 0 }
+}
+
+// Once a way has reached a point, the rest of it is that point's way.
+pub proof fn follows_on(setups: [Setup], point: Leg?, other: Leg?) {
+  require leads_to(setups, point, other)
+  decreases (point?.setup else -1) + 1
+  claim every setup: Size {
+    if setup <= (other?.setup else -1) {
+      leg_from(setups, point, setup) == leg_from(setups, other, setup)
+    }
+  }
+
+  if point is some(last) and point != other {
+    follows_on(setups, station_of(setups, last.setup), other)
+  }
+}
+
+proof fn gets_shallower(setups: [Setup], point: Leg?, other: Leg?) {
+  require leads_to(setups, point, other)
+  decreases (point?.setup else -1) + 1
+  claim point == other or depth_of(setups, other) < depth_of(setups, point)
+
+  if point is some(last) and point != other {
+    gets_shallower(setups, station_of(setups, last.setup), other)
+  }
+}
+
+// Whether going back from `point` to `end` passes no leg that's on the other's way.
+spec fn stays_apart(setups: [Setup], point: Leg?, end: Leg?, other: Leg?) -> Bool {
+  every setup: Size {
+    if setup > (end?.setup else -1) and leg_from(setups, point, setup) is some(leg) {
+      leg_from(setups, other, setup) != leg
+    }
+  }
+}
+
+// If `end` were beyond a shared leg, it would be on the other's way too, and shallower than it.
+proof fn is_not_overshot(setups: [Setup], point: Leg?, end: Leg?, other: Leg?, other_end: Leg?) {
+  require leads_to(setups, point, end), leads_to(setups, other, other_end)
+  require depth_of(setups, end) >= depth_of(setups, other)
+    or (depth_of(setups, end) == depth_of(setups, other_end) and end != other_end)
+  claim stays_apart(setups, point, end, other)
+
+  prove every setup: Size {
+    if setup > (end?.setup else -1) and leg_from(setups, point, setup) is some(leg) {
+      leg_from(setups, other, setup) != leg
+    }
+  } by {
+    shared = leg_from(setups, point, setup)
+    if leg_from(setups, other, setup) == shared {
+      follows_on(setups, point, shared)
+      follows_on(setups, other, shared)
+      gets_shallower(setups, other, end)
+      follows_on(setups, other, end)
+      follows_on(setups, other, other_end)
+      if (end?.setup else -1) <= (other_end?.setup else -1) {
+        gets_shallower(setups, other_end, end)
+      } else {
+        gets_shallower(setups, end, other_end)
+      }
+    }
+  }
 }
 
 // The two ways back meet at `meeting`, which is none if they both reach control.
@@ -17,7 +119,13 @@ pub data Route { length: F64, meeting: Leg? }
 // `shortcut` is a point on that way, at or behind the station, and `beyond_station` is how far.
 data Way { depth: Size, shortcut: Leg?, beyond_station: F64 }
 
-pub type Routes { setups: [Setup], ways: List<Way> }
+pub type Routes { pub readonly setups: [Setup], ways: List<Way> }
+  claim every setup, way in @ways {
+    setup < @setups.size
+      and leg_to(@setups[setup].placement.station.source) == station_of(@setups, setup)
+      and way.depth == depth_of(@setups, station_of(@setups, setup)) + 1
+      and leads_to(@setups, station_of(@setups, setup), way.shortcut)
+  }
 
 fn Routes.depth(self, point: Leg?) -> Size { point.map(leg => @ways[leg.setup].depth) else 0 }
 
@@ -36,9 +144,13 @@ fn Routes.shortcut_length(self, leg: Leg) -> F64 {
 // Two equal shortcuts in a row join with the new leg into one. So they span 1, 3, 7, 15… legs, and
 // a logarithmic number of them reaches any point on the way. These are skew-binary jump pointers.
 fn Routes.way_from(self, station: Leg?) -> Way {
+  claim result.depth == depth_of(@setups, station) + 1
+  claim leads_to(@setups, station, result.shortcut)
+
   depth = @depth(station) + 1
   if station is some(first) and @shortcut(first) is some(second) {
     end = @shortcut(second)
+    proof follows_on(@setups, first, second)
     if @depth(first) - @depth(second) == @depth(second) - @depth(end) {
       beyond_station = @shortcut_length(first) + @shortcut_length(second)
       return Way { depth, shortcut: end, beyond_station }
@@ -50,6 +162,8 @@ fn Routes.way_from(self, station: Leg?) -> Way {
 
 // The setups have to be a survey's, so that each stands on an earlier one's point or on control.
 pub fn Routes.of(setups: [Setup]) -> Routes {
+  claim identical(result.setups, setups)
+
   var routes = Routes { setups, ways: [] }
   for setup in 0..setups.size { routes.ways.push(routes.way_from(routes.station(setup))) }
   routes
@@ -62,14 +176,26 @@ fn Routes.can_cut_short(self, point: Leg, other: Leg?) -> Bool {
 }
 
 pub fn Routes.between(self, from: Leg?, to: Leg?) -> Route {
+  // The ways share every leg behind the meeting point, and no other.
+  claim every setup: Size {
+    shared_leg(@setups, from, to, setup) == leg_from(@setups, result.meeting, setup)
+  }
+
   var deeper = from, other = to, length = 0.0
   while deeper != other {
+    invariant every setup: Size {
+      shared_leg(@setups, deeper, other, setup) == shared_leg(@setups, from, to, setup)
+    }
+
     if @depth(deeper) < @depth(other) { swap(edit deeper, edit other) }
     leg = deeper else panic("the deeper of two different points isn't control")
     if @can_cut_short(leg, other) {
+      proof is_not_overshot(@setups, leg, @shortcut(leg), other, @shortcut(other))
+      proof follows_on(@setups, leg, @shortcut(leg))
       length += @shortcut_length(leg)
       deeper = @shortcut(leg)
     } else {
+      proof if leads_to(@setups, other, leg) { gets_shallower(@setups, other, leg) }
       length += @leg_length(leg)
       deeper = @station(leg.setup)
     }
