@@ -31,7 +31,22 @@ pub fn Closure.passes(self) -> Bool {
 
 pub fn Verdict.passes(self) -> Bool { @closure is some(closure) and closure.passes() }
 
+// The point that's checked, and the check's station, as corrected.
+pub spec fn ends_of(survey: Survey, checked: Checked) -> (Leg?, Leg?) {
+  point = leg_to(survey.points.get(checked.check.number)?.source)
+  (point, routes.station_of(survey.setups, checked.setup))
+}
+
+pub spec fn has_true_meeting(survey: Survey, verdict: Verdict) -> Bool {
+  closure = verdict.closure else return true
+  (point, station) = ends_of(survey, verdict.checked)
+  routes.meet_at(survey.setups, point, station, closure.meeting)
+}
+
 fn closure_of(survey: Survey, ways: Routes, checked: Checked) -> Closure? {
+  proved require identical(ways.setups, survey.setups[..])
+  claim has_true_meeting(survey, Verdict { checked, closure: result })
+
   (setup, check) = (survey.setups[checked.setup], checked.check)
   known = try survey.position(check.number)
   observed = try setup.shots.locate(check.observation)
@@ -48,6 +63,8 @@ fn closure_of(survey: Survey, ways: Routes, checked: Checked) -> Closure? {
 
 // In the order of the book.
 pub fn judge(replay: Replay) -> List<Verdict> {
+  claim every verdict in result { has_true_meeting(replay.survey, verdict) }
+
   ways = Routes.of(replay.survey.setups)
   replay.checked.map(checked => {
     Verdict { checked, closure: closure_of(replay.survey, ways, checked) }

@@ -129,12 +129,15 @@ pub fn list(replay: Replay) -> List<Notice> {
     any notice in result { notice.line == corrected.line and not notice.is_problem }
   }
 
-  // No point that rests on a reused number or lacks a height goes without a notice on its setup.
-  claim any warnings.find(_, _) returned found {
-    warnings.misses_none(found, replay) and every warning, _ in found {
-      any notice in result {
-        notice.line == replay.survey.setups[warning.setup].line
-          and notice.is_problem == (warning.trouble is :held | :doubtful(_) | :suspect(_))
+  // No point that's held, doubtful, suspect or short of a height goes without a notice on its
+  // setup.
+  claim any checks.judge(judged_replay) returned verdicts {
+    identical(judged_replay, replay) and any warnings.find(_, _) returned found {
+      warnings.misses_none(found, replay, verdicts) and every warning, _ in found {
+        any notice in result {
+          notice.line == replay.survey.setups[warning.setup].line
+            and notice.is_problem == (warning.trouble is :held | :doubtful(_) | :suspect(_))
+        }
       }
     }
   }

@@ -38,9 +38,16 @@ pub spec fn leads_to(setups: [Setup], point: Leg?, other: Leg?) -> Bool {
 }
 
 // The same, if that leg is on the ways back from both points.
-pub spec fn shared_leg(setups: [Setup], from: Leg?, to: Leg?, setup: Size) -> Leg? {
+spec fn shared_leg(setups: [Setup], from: Leg?, to: Leg?, setup: Size) -> Leg? {
   leg = leg_from(setups, from, setup)
   if leg == leg_from(setups, to, setup) { leg } else { none }
+}
+
+// Whether the two ways share every leg behind `meeting`, and no other.
+pub spec fn meet_at(setups: [Setup], from: Leg?, to: Leg?, meeting: Leg?) -> Bool {
+  every setup: Size {
+    shared_leg(setups, from, to, setup) == leg_from(setups, meeting, setup)
+  }
 }
 
 spec fn depth_of(setups: [Setup], point: Leg?) -> Int {
@@ -63,6 +70,19 @@ pub proof fn follows_on(setups: [Setup], point: Leg?, other: Leg?) {
   if point is some(last) and point != other {
     follows_on(setups, station_of(setups, last.setup), other)
   }
+}
+
+// So the ways differ at just the setups that are on one of them, and later than the meeting point.
+pub proof fn differ_before_meeting(setups: [Setup], from: Leg?, to: Leg?, meeting: Leg?) {
+  require meet_at(setups, from, to, meeting)
+  claim every setup: Size {
+    (one, other) = (leg_from(setups, from, setup), leg_from(setups, to, setup))
+    (one != other) == (setup > (meeting?.setup else -1) and (one is not none or other is not none))
+  }
+
+  if meeting is some(leg) { prove shared_leg(setups, from, to, leg.setup) == leg }
+  follows_on(setups, from, meeting)
+  follows_on(setups, to, meeting)
 }
 
 proof fn gets_shallower(setups: [Setup], point: Leg?, other: Leg?) {
@@ -176,10 +196,7 @@ fn Routes.can_cut_short(self, point: Leg, other: Leg?) -> Bool {
 }
 
 pub fn Routes.between(self, from: Leg?, to: Leg?) -> Route {
-  // The ways share every leg behind the meeting point, and no other.
-  claim every setup: Size {
-    shared_leg(@setups, from, to, setup) == leg_from(@setups, result.meeting, setup)
-  }
+  claim meet_at(@setups, from, to, result.meeting)
 
   var deeper = from, other = to, length = 0.0
   while deeper != other {

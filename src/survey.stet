@@ -327,7 +327,7 @@ pub fn Survey.shoot(edit self, line: Int, shot: Shot) {
 
 // Whether the setup at `index` is the corrected one, or stands or sights on a point that depends
 // on it.
-spec fn depends(setups: [Setup], index: Int, corrected: Int) -> Bool {
+pub spec fn depends(setups: [Setup], index: Int, corrected: Int) -> Bool {
   decreases max(index, 0)
 
   if index < 0 or index >= setups.size { return false }

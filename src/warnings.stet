@@ -33,27 +33,35 @@ fn troubles_of(setup: Setup, at: Size, doubt: Doubt?, suspicion: Suspicion?) -> 
 }
 
 // Whether the trouble is really that shot's.
-spec fn has_trouble(replay: Replay, setup: Size, at: Size, trouble: Trouble) -> Bool {
+spec fn has_trouble(
+  replay: Replay,
+  verdicts: [Verdict],
+  setup: Size,
+  at: Size,
+  trouble: Trouble,
+) -> Bool {
   Setup { placement, shots, .. } = replay.survey.setups[setup]
   match trouble {
     :held => shots.positions[at] is none
     :doubtful(_) => shots.positions[at] is not none and doubts.rests_on_reuse(replay, setup)
-    :suspect(_) => shots.positions[at] is not none
+    :suspect(_) =>
+      shots.positions[at] is not none and suspects.is_suspect(replay.survey, verdicts, setup)
     :no_height => placement.height is none
     :no_target => placement.target is none and shots.observations[at].target is none
   }
 }
 
-// Whether the point is listed for each trouble that it has, whatever reason a doubt gives.
+// Whether the point is listed for each trouble that it has, whatever reason the warning gives.
 spec fn is_listed(
   warned: Map<Warning, List<PointNumber>>,
   replay: Replay,
+  verdicts: [Verdict],
   number: PointNumber,
   source: Source,
 ) -> Bool {
   :shot(setup, at) = source else return true
   every trouble: Trouble {
-    if has_trouble(replay, setup, at, trouble) {
+    if has_trouble(replay, verdicts, setup, at, trouble) {
       any warning, numbers in warned {
         warning.setup == setup and is_like(warning.trouble, trouble) and numbers.has(number)
       }
@@ -61,23 +69,32 @@ spec fn is_listed(
   }
 }
 
-spec fn is_like(a: Trouble, b: Trouble) -> Bool { a == b or (a, b) is (:doubtful(_), :doubtful(_)) }
+spec fn is_like(a: Trouble, b: Trouble) -> Bool {
+  a == b or (a, b) is (:doubtful(_), :doubtful(_)) | (:suspect(_), :suspect(_))
+}
 
-pub spec fn misses_none(warned: Map<Warning, List<PointNumber>>, replay: Replay) -> Bool {
-  every number, point in replay.survey.points { is_listed(warned, replay, number, point.source) }
+pub spec fn misses_none(
+  warned: Map<Warning, List<PointNumber>>,
+  replay: Replay,
+  verdicts: [Verdict],
+) -> Bool {
+  every number, point in replay.survey.points {
+    is_listed(warned, replay, verdicts, number, point.source)
+  }
 }
 
 // Returns each warning with its points, which are that setup's own. A setup's warnings keep the
 // order of troubles_of, since only the last of those differs between its shots.
 pub fn find(replay: Replay, verdicts: [Verdict]) -> Map<Warning, List<PointNumber>> {
-  claim misses_none(result, replay)
+  proved require every verdict in verdicts { checks.has_true_meeting(replay.survey, verdict) }
+  claim misses_none(result, replay, verdicts)
 
   // No point is warned of without reason.
   claim every warning, numbers in result {
     every number in numbers {
       replay.survey.points.get(number)?.source is some(:shot(setup, at))
         and setup == warning.setup
-        and has_trouble(replay, setup, at, warning.trouble)
+        and has_trouble(replay, verdicts, setup, at, warning.trouble)
     }
   }
 
@@ -86,7 +103,7 @@ pub fn find(replay: Replay, verdicts: [Verdict]) -> Map<Warning, List<PointNumbe
   var warned = Map<Warning, List<PointNumber>>()
   for number, point in replay.survey.points {
     invariant every done, seen in replay.survey.points {
-      _rest.has(done) or is_listed(warned, replay, done, seen.source)
+      _rest.has(done) or is_listed(warned, replay, verdicts, done, seen.source)
     }
 
     :shot(setup, at) = point.source else continue
