@@ -4,6 +4,7 @@ import ./measures { Shift, round_length }
 import ./replay { Checked, Replay }
 import ./routes { Leg, Routes, leg_to }
 import ./survey { Survey }
+import ./trigonometry { Reduction }
 
 pub data Allowance { plan: F64, elevation: F64 }
 
@@ -29,7 +30,15 @@ pub fn Closure.passes(self) -> Bool {
     and (@miss.up.map(rise => is_within(rise, @allowed.elevation)) else true)
 }
 
-pub fn Verdict.passes(self) -> Bool { @closure is some(closure) and closure.passes() }
+pub fn Verdict.passes(self) -> Bool {
+  // The rule is written out, so that the claim doesn't follow the code's own helpers.
+  claim result
+    == (@closure is some(Closure { miss, allowed, .. })
+      and miss.north.hypot(miss.east).abs().round_to(3) <= allowed.plan.round_to(3)
+      and (if miss.up is some(up) { up.abs().round_to(3) <= allowed.elevation.round_to(3) }))
+
+  @closure is some(closure) and closure.passes()
+}
 
 // The point that's checked, and the check's station, as corrected.
 pub spec fn ends_of(survey: Survey, checked: Checked) -> (Leg?, Leg?) {
@@ -43,9 +52,26 @@ pub spec fn has_true_meeting(survey: Survey, verdict: Verdict) -> Bool {
   routes.meet_at(survey.setups, point, station, closure.meeting)
 }
 
+spec fn is_allowed(closure: Closure, tolerance: Tolerance) -> Bool {
+  identical(closure.allowed.plan, tolerance.plan + tolerance.ppm * closure.length / 1e6)
+    and identical(closure.allowed.elevation, tolerance.elevation)
+}
+
 fn closure_of(survey: Survey, ways: Routes, checked: Checked) -> Closure? {
   proved require identical(ways.setups, survey.setups[..])
   claim has_true_meeting(survey, Verdict { checked, closure: result })
+  claim if result is some(closure) { is_allowed(closure, checked.check.tolerance) }
+
+  // The miss is from the point to the C code's answer for the check's own setup and observation.
+  claim if survey.position(checked.check.number) is some(known) {
+    any Reduction.locate(shots, observation) returned located {
+      identical(shots, survey.setups[checked.setup].shots)
+        and identical(observation, checked.check.observation)
+        and identical(result?.miss, located.map(observed => Shift.between(known, observed)))
+    }
+  } else {
+    result is none
+  }
 
   (setup, check) = (survey.setups[checked.setup], checked.check)
   known = try survey.position(check.number)
@@ -63,6 +89,8 @@ fn closure_of(survey: Survey, ways: Routes, checked: Checked) -> Closure? {
 
 // In the order of the book.
 pub fn judge(replay: Replay) -> List<Verdict> {
+  claim result.size == replay.checked.size
+  claim every at, verdict in result { identical(verdict.checked, replay.checked[at]) }
   claim every verdict in result { has_true_meeting(replay.survey, verdict) }
 
   ways = Routes.of(replay.survey.setups)

@@ -5,6 +5,7 @@ import io
 import printf
 import system
 import ./book { Line, Mistake }
+import ./checks
 import ./coordinates
 import ./moves
 import ./notices { Notice }
@@ -43,8 +44,18 @@ spec fn is_free_of_refusals() -> Bool {
   Replay.of called and every Replay.of(_) returned replay { replay.refused.is_empty() }
 }
 
+// Whether the book's checks were judged, and none of them failed or was held.
+spec fn passes_every_check() -> Bool {
+  any Replay.of(_) returned replay {
+    any checks.judge(judged) returned verdicts {
+      identical(judged, replay) and every verdict in verdicts { verdict.passes() }
+    }
+  }
+}
+
 fn compare(lines: [Line]) -> Bool {
   claim if succeeds { result or is_free_of_refusals() }
+  claim if succeeds { result or passes_every_check() }
 
   replay = Replay.of(lines)
   noticed = notices.list(replay)
@@ -55,6 +66,7 @@ fn compare(lines: [Line]) -> Bool {
 
 fn points(lines: [Line]) -> Bool {
   claim if succeeds { result or is_free_of_refusals() }
+  claim if succeeds { result or passes_every_check() }
 
   replay = Replay.of(lines)
   noticed = notices.list(replay)
@@ -78,6 +90,9 @@ fn report_error(exit_code: u8, message: Str) -> u8 {
 fn main() -> u8 {
   // A run that refused a line never says that all is well.
   claim every Replay.of(_) returned replay { replay.refused.is_empty() or result != 0 }
+
+  // Nor does one with a check that didn't pass.
+  claim if result == 0 { passes_every_check() }
 
   // Nor does it give a verdict on the book if a write failed, on either stream.
   claim if result <= 1 {

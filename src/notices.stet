@@ -129,6 +129,15 @@ pub fn list(replay: Replay) -> List<Notice> {
     any notice in result { notice.line == corrected.line and not notice.is_problem }
   }
 
+  // Every check gets a notice, which is a problem unless it passes.
+  claim every checks.judge(_) returned verdicts {
+    every verdict in verdicts {
+      any notice in result {
+        notice.line == verdict.checked.line and notice.is_problem == not verdict.passes()
+      }
+    }
+  }
+
   // No point that's held, doubtful, suspect or short of a height goes without a notice on its
   // setup.
   claim any checks.judge(judged_replay) returned verdicts {
@@ -167,6 +176,11 @@ pub fn list(replay: Replay) -> List<Notice> {
   notices = refusals + corrections + judged + warned
   prove every at, refused in replay.refused {
     notices[at].line == refused.line.number and notices[at].is_problem
+  }
+
+  prove every at, verdict in verdicts {
+    notice = notices[replay.refused.size + replay.corrected.size + at]
+    notice.line == verdict.checked.line and notice.is_problem == not verdict.passes()
   }
 
   notices.sorted_by(notice => notice.line)

@@ -175,11 +175,13 @@ spec fn leads_to(history: History, lines: [Line], end: Replay) -> Bool {
     and identical(states[lines.size], end)
 }
 
-// Whether the point that this line gives, if any, still has its number or was reported as refused.
+// Whether the line's point still has its number, or its check awaits a verdict, or else it was
+// reported as refused.
 spec fn is_accounted_for(line: Line, replay: Replay) -> Bool {
   is_established = match line.entry {
     :control(Control { number, .. }) | :shot(Shot { number, .. }) =>
       replay.survey.points.get(number)?.line == line.number
+    :check(_) => any checked in replay.checked { checked.line == line.number }
     else => true
   }
 
@@ -195,7 +197,7 @@ pub fn Replay.of(lines: [Line]) -> Replay {
 
   claim if fails { Replay.enter failed _ }
 
-  // No point is silently lost or replaced.
+  // No point or check is silently lost, and no point replaced.
   claim if succeeds {
     every line in lines { is_accounted_for(line, result) }
   }
