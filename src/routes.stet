@@ -1,5 +1,7 @@
 // Finds the legs that join two points, by following each of them back toward control. A route can
 // be as long as the book, so nothing here takes its legs one by one.
+part proofs/routes
+
 import ./survey { Setup, Source }
 
 // From a setup's station to the point that's its shot at `at`. A `Leg?` stands for any point: it's
@@ -37,7 +39,7 @@ pub spec fn leads_to(setups: [Setup], point: Leg?, other: Leg?) -> Bool {
   if other is some(leg) { leg_from(setups, point, leg.setup) == leg } else { true }
 }
 
-// The same, if that leg is on the ways back from both points.
+// The leg that `setup` observed, if it's on the ways back from both points.
 spec fn shared_leg(setups: [Setup], from: Leg?, to: Leg?, setup: Size) -> Leg? {
   leg = leg_from(setups, from, setup)
   if leg == leg_from(setups, to, setup) { leg } else { none }
@@ -47,88 +49,6 @@ spec fn shared_leg(setups: [Setup], from: Leg?, to: Leg?, setup: Size) -> Leg? {
 pub spec fn meet_at(setups: [Setup], from: Leg?, to: Leg?, meeting: Leg?) -> Bool {
   every setup: Size {
     shared_leg(setups, from, to, setup) == leg_from(setups, meeting, setup)
-  }
-}
-
-spec fn depth_of(setups: [Setup], point: Leg?) -> Int {
-  decreases (point?.setup else -1) + 1
-  claim result >= 0
-
-  if point is some(last) { depth_of(setups, station_of(setups, last.setup)) + 1 } else { 0 }
-}
-
-// Once a way has reached a point, the rest of it is that point's way.
-pub proof fn follows_on(setups: [Setup], point: Leg?, other: Leg?) {
-  require leads_to(setups, point, other)
-  decreases (point?.setup else -1) + 1
-  claim every setup: Size {
-    if setup <= (other?.setup else -1) {
-      leg_from(setups, point, setup) == leg_from(setups, other, setup)
-    }
-  }
-
-  if point is some(last) and point != other {
-    follows_on(setups, station_of(setups, last.setup), other)
-  }
-}
-
-// So the ways differ at just the setups that are on one of them, and later than the meeting point.
-pub proof fn differ_before_meeting(setups: [Setup], from: Leg?, to: Leg?, meeting: Leg?) {
-  require meet_at(setups, from, to, meeting)
-  claim every setup: Size {
-    (one, other) = (leg_from(setups, from, setup), leg_from(setups, to, setup))
-    (one != other) == (setup > (meeting?.setup else -1) and (one is not none or other is not none))
-  }
-
-  if meeting is some(leg) { prove shared_leg(setups, from, to, leg.setup) == leg }
-  follows_on(setups, from, meeting)
-  follows_on(setups, to, meeting)
-}
-
-proof fn gets_shallower(setups: [Setup], point: Leg?, other: Leg?) {
-  require leads_to(setups, point, other)
-  decreases (point?.setup else -1) + 1
-  claim point == other or depth_of(setups, other) < depth_of(setups, point)
-
-  if point is some(last) and point != other {
-    gets_shallower(setups, station_of(setups, last.setup), other)
-  }
-}
-
-// Whether going back from `point` to `end` passes no leg that's on the other's way.
-spec fn stays_apart(setups: [Setup], point: Leg?, end: Leg?, other: Leg?) -> Bool {
-  every setup: Size {
-    if setup > (end?.setup else -1) and leg_from(setups, point, setup) is some(leg) {
-      leg_from(setups, other, setup) != leg
-    }
-  }
-}
-
-// If `end` were beyond a shared leg, it would be on the other's way too, and shallower than it.
-proof fn is_not_overshot(setups: [Setup], point: Leg?, end: Leg?, other: Leg?, other_end: Leg?) {
-  require leads_to(setups, point, end), leads_to(setups, other, other_end)
-  require depth_of(setups, end) >= depth_of(setups, other)
-    or (depth_of(setups, end) == depth_of(setups, other_end) and end != other_end)
-  claim stays_apart(setups, point, end, other)
-
-  prove every setup: Size {
-    if setup > (end?.setup else -1) and leg_from(setups, point, setup) is some(leg) {
-      leg_from(setups, other, setup) != leg
-    }
-  } by {
-    shared = leg_from(setups, point, setup)
-    if leg_from(setups, other, setup) == shared {
-      follows_on(setups, point, shared)
-      follows_on(setups, other, shared)
-      gets_shallower(setups, other, end)
-      follows_on(setups, other, end)
-      follows_on(setups, other, other_end)
-      if (end?.setup else -1) <= (other_end?.setup else -1) {
-        gets_shallower(setups, other_end, end)
-      } else {
-        gets_shallower(setups, end, other_end)
-      }
-    }
   }
 }
 

@@ -68,6 +68,8 @@ fn Blame.add_way(edit self, point: Leg?, meeting: Leg?, line: Int) {
   var at = point, passed = List<Leg>()
   while at is some(leg) and leg.setup > (meeting?.setup else -1) {
     invariant @lines.size == @setups.size
+
+    // Only the setups on this way get a line, and none loses an earlier check's.
     invariant every setup, was in old @lines {
       @lines[setup] == was
         or (was is none and @lines[setup] == line and is_before(@setups, point, meeting, setup))
@@ -82,7 +84,6 @@ fn Blame.add_way(edit self, point: Leg?, meeting: Leg?, line: Int) {
     @lines[leg.setup] = @lines[leg.setup] else line
     passed.push(leg)
     at = @next[leg.setup]
-    proof routes.follows_on(@setups, station_of(@setups, leg.setup), at)
   }
 
   for leg in passed {
