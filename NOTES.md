@@ -1,7 +1,7 @@
 # Notes
 
 ## Open questions
-None.
+- Should a failed check also make suspect the setup that shot a backsight used on its route? A wrong backsight point turns the route and can fail the check. As the ticket asks, a route follows stations only, so that point gets no notice unless its setup is suspect for another reason.
 
 ## Rules that must always hold
 1. Correcting a setup recomputes exactly the points that depend on it, through any number of later setups.

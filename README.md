@@ -13,7 +13,7 @@ Here is part of [that report](examples/lot-14.report). A move is from the old po
 
 A cause that's "carried through" a point is only the nearest fault of its kind, and may not be the largest. Look that point up in the report, and keep following "carried through" back, to find earlier faults of the same kind.
 
-Both commands also report each refusal, correction, held or doubtful setup and missing height, which `points` does on standard error. The exit code is 0 if all is well, 1 if anything is refused, held or doubtful or `compare` lists a point, 2 if the book or the command line can't be read, and 3 if the report, the CSV or a notice couldn't be written. A closed pipe gives 141, as usual. The notice of a missing height doesn't change the code, since some jobs need no elevations.
+Both commands also report each refusal, correction, check, held, doubtful or suspect setup and missing height, which `points` does on standard error. The exit code is 0 if all is well, 1 if anything is refused, held or doubtful, a check fails or `compare` lists a point, 2 if the book or the command line can't be read, and 3 if the report, the CSV or a notice couldn't be written. A closed pipe gives 141, as usual. The notice of a missing height doesn't change the code, since some jobs need no elevations.
 
 ## The field book
 
@@ -22,11 +22,13 @@ Both commands also report each refusal, correction, held or doubtful setup and m
     backsight POINT CIRCLE
     azimuth AZIMUTH CIRCLE
     shot POINT CIRCLE ZENITH SLOPE_DISTANCE [target H] ["description"]
+    tolerance PLAN ELEVATION [ppm N]
+    check POINT CIRCLE ZENITH SLOPE_DISTANCE [target H] ["description"]
     correct NAME [on POINT] [height H] [target H] [backsight POINT CIRCLE | azimuth AZIMUTH CIRCLE]
 
 Points are whole numbers, lengths are in any one unit, and angles are written `71-12-40.5`. `CIRCLE` is the clockwise horizontal reading, and azimuths are from north. `#` begins a comment.
 
-Each setup has one `backsight` or `azimuth` line, which gives its reference direction. That line and the shots belong to the latest setup. `height` is the instrument's, and a shot's own `target` is for that shot alone. `correct` changes any setup that has begun, for all of its shots.
+Each setup has one `backsight` or `azimuth` line, which gives its reference direction. That line, the shots and the checks belong to the latest setup. `height` is the instrument's, and a shot's own `target` is for that shot alone. `correct` changes any setup that has begun, for all of its shots and checks.
 
 | In the book | The old module | `stood` |
 |-|-|-|
@@ -36,7 +38,21 @@ Each setup has one `backsight` or `azimuth` line, which gives its reference dire
 | A shot with its own `target` | keeps that for later shots | goes back to the setup's |
 | A point number that's used again | overwrites the point | refuses the line, and says how far it misses |
 | A station or backsight whose number was used again | uses the last point with that number | uses the first, and calls the setup *doubtful* |
+| A check on a known point | skips it | says how far it misses, and if that's too far, which setups are *suspect* |
 | A correction | can't go back | recomputes the points that depend on the setup |
+
+### Checking a traverse
+
+To measure to a backsight or close on a known point, book a `check` in place of a `shot`. It's observed the same way, but makes no point and reuses no number. It's held to the last `tolerance` line before it: `PLAN` plus `N` millionths of its route on the plan, and `ELEVATION` up or down. `N` is 0 if it's left out.
+
+    line 12: checked: point 1 from setup C misses by 0.020 on the plan (north +0.000, east -0.020, up +0.000) over 120.020, 1:6001
+
+The miss is from the point to where the check puts it, after all corrections. "Over" is the plan length of its *route*, which is the check's own leg and the legs that join its station to its point, or each of them to control. A check that misses by too much says `failed:` and what was allowed, and these come with it:
+
+    line 7: suspect: setup B places point 11, but is on the route of the failed check on line 12
+    line 13: suspect: setup D places point 30, but its station, point 11, is suspect
+
+Look for the mistake in the setups that are "on the route", in the backsights that they used, and in the check itself. Then `correct` the setup or mend the line. The notices go when the failed check passes, and another check that passes doesn't clear them.
 
 ### Settling a doubtful setup
 
@@ -65,18 +81,22 @@ The proofs start from a book's lines once they've been read, and don't cover wha
 - A correction sets the values that it gives, and no others. The points recorded as recomputed are exactly those that depend on that setup, through stations and backsights, and no other point moves. A correction is refused, and changes nothing, exactly when it names a point that's unknown, or was shot from that setup or a later one.
 - A point with a position is found doubtful exactly when its setup rests on a reused number, through any number of stations and backsights. A reuse counts only if it came before the crew's line that named the point, and never against one that a correction gave.
 - A shot is found to be held exactly when it has no position, and to lack a height exactly when its own setup has none that it needs. Each of those findings, and each doubt, gets a notice on its setup's line. Writing the points' numbers and the reason into that notice is only tested.
+- A check changes no point or setup. It's refused exactly when its setup has no reference direction or its point isn't known. Any other is judged on the finished survey, and gets a notice with its line number. The exit code is 0 only if every check passes.
+- A check is held exactly when either end has no position. Otherwise it passes exactly when its miss, from the point to the C code's answer for its own setup and observation, is within its tolerance, with both rounded to thousandths. Which tolerance it gets, working out a shift and adding up the route's length are only tested.
+- A point with a position is found suspect exactly when its setup observed a leg of a failed check's route, or depends on one that did, through any number of stations and backsights. A setup on such a route is given the first of those checks. Each finding gets a notice on its setup's line, whose words are only tested.
 - Of the old module's points, `compare` lists exactly those that have no position, have no elevation or are 0.0005 or more away, each with the shift between its own two positions. Finding the old positions and working out a shift are only tested.
 
 ## What's only tested
 
-Reading the book, all of the C code, following the old module, the causes, why a setup is said to be held or doubtful, the order of the notices, a correction's largest move, the exit code for a held setup, a missing height or a listed point, and all wording and printing.
+Reading the book, all of the C code, following the old module, the causes, why a setup is said to be held or doubtful, whether a station or a backsight is named for a suspect one, the order of the notices, that no check gets a second one, a correction's largest move, the exit code for a held setup, a missing height or a listed point, and all wording and printing.
 
-- Generated books are compared with a model that has its own trigonometry (src/model.tests), for coordinates, the CSV, refusals, recomputed points, which lines get a notice, which points are listed and their distances. Each point's causes, and the notices of doubtful setups and missing heights, have to be the model's, word for word, with none added or missing.
+- Generated books are compared with a model that has its own trigonometry (src/model.tests), for coordinates, the CSV, refusals, recomputed points, which lines get a notice, which points are listed and their distances. Each point's causes, and the notices of checks that aren't refused, doubtful and suspect setups and missing heights, have to be the model's, word for word, with none added or missing. With their checks and tolerances taken out, those books have to give the same coordinates, moves, causes and other notices.
 - That model follows the rules for causes in NOTES.md. So src/moves.tests also plants one mistake of each kind in a sound traverse, and expects it to be the only cause of every move, among decoys that move nothing and beside an unrelated job. With no mistake, the coordinates have to be the old module's exactly.
 - src/notices.tests books a day's work twice, once with no number reused, and expects each point that comes out elsewhere to be named in a notice.
+- src/suspects.tests books one leg of a traverse too long. If the closing check fails, it expects each point that comes out elsewhere to be named in a notice. src/routes.tests compares routes with those found leg by leg.
 
 The C code's answers are checked on every call for their count, and their positions for finite numbers.
 
 ## Where things are
 
-legacy/ has the old module, which runs in a sandbox. src/old_module.c replays a book through it, and src/trigonometry.c borrows its arithmetic. src/survey.stet has the rules, src/replay.stet applies them to a book, src/doubts.stet and src/warnings.stet find the setups to warn of, and src/tracing.stet finds the causes.
+legacy/ has the old module, which runs in a sandbox. src/old_module.c replays a book through it, and src/trigonometry.c borrows its arithmetic. src/survey.stet has the rules, src/replay.stet applies them to a book, src/checks.stet judges the checks along src/routes.stet's routes, src/doubts.stet, src/suspects.stet and src/warnings.stet find the setups to warn of, and src/tracing.stet finds the causes.
