@@ -92,6 +92,11 @@ pub fn judge(replay: Replay) -> List<Verdict> {
   claim result.size == replay.checked.size
   claim every at, verdict in result { identical(verdict.checked, replay.checked[at]) }
   claim every verdict in result { has_true_meeting(replay.survey, verdict) }
+  claim every verdict in result {
+    any closure_of(survey, _, checked) returned closure {
+      identical(survey, replay.survey) and identical(verdict, Verdict { checked, closure })
+    }
+  }
 
   ways = Routes.of(replay.survey.setups)
   replay.checked.map(checked => {
