@@ -52,7 +52,7 @@ The miss is from the point to where the check puts it, after all corrections. "O
     line 7: suspect: setup B places point 11, but is on the route of the failed check on line 12
     line 13: suspect: setup D places point 30, but its station, point 11, is suspect
 
-Look for the mistake in the setups that are "on the route", in the backsights that they used, and in the check itself. Then `correct` the setup or mend the line. The notices go when the failed check passes, and another check that passes doesn't clear them.
+A route follows stations only, so a wrong backsight point can fail a check and get no notice itself. Look for the mistake in the setups that are "on the route", in the backsights that they used, and in the check itself. Then `correct` the setup or mend the line. The notices go when the failed check passes, and another check that passes doesn't clear them.
 
 ### Settling a doubtful setup
 

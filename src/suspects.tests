@@ -64,3 +64,21 @@ test "once a check finds a mistake in a traverse, every point that it misplaces 
     }
   }
 }
+
+// Point 3 is really due east of point 1, but is booked a degree out.
+test "a wrong backsight point can fail a check, and gets no notice itself" {
+  text = """
+    control 1 0 0 0
+    control 2 100 0 0
+    tolerance 0.010 0.010
+    setup A on 1 height 1 target 1
+    backsight 2 0-00-00
+    shot 3 91-00-00 90-00-00 50
+    setup B on 1 height 1 target 1
+    backsight 3 90-00-00
+    check 2 0-00-00 90-00-00 100
+    """
+
+  [notice] = notices.list(Replay.of(book.parse(text))) else panic("there's just one notice")
+  expect notice.shown().starts_with("line 9: failed: ")
+}
