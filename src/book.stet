@@ -27,12 +27,14 @@ pub data Correction {
   direction: Direction? = none,
 }
 
-// A direction, a shot or a check belongs to the latest setup.
+// A direction, a shot or a check belongs to the latest setup. A struck shot is one that the office
+// has withdrawn, so only the old module uses it.
 pub type Entry =
   | control(Control)
   | setup(SetupStart)
   | direction(Direction)
   | shot(Shot)
+  | struck(Shot)
   | check(Check)
   | correction(Correction)
 
@@ -127,6 +129,11 @@ fn Words.shot(edit self, description: Str) -> Shot {
   Shot { number, observation: @observation(), description }
 }
 
+fn Words.struck(edit self, description: Str) -> Shot {
+  if not @accept("shot") { fail @mistake("only a shot can be struck") }
+  @shot(description)
+}
+
 fn Words.allowance(edit self, name: Str) -> Length {
   allowance = @length(name)
   if allowance < 0.0 { fail @mistake("{name} can't be negative") }
@@ -167,6 +174,7 @@ fn Words.entry(
 ) -> Entry {
   if @accept("control") { return :control(@control(description else "")) }
   if @accept("shot") { return :shot(@shot(description else "")) }
+  if @accept("struck") { return :struck(@struck(description else "")) }
   if @accept("check") { return :check(@check(tolerance)) }
   if description is not none {
     fail @mistake("only a control point, a shot or a check has a description")
@@ -176,7 +184,7 @@ fn Words.entry(
   if @accept("correct") { return :correction(@correction(setups)) }
   :direction(
     @direction() else fail @mistake(
-      "a line begins with control, setup, backsight, azimuth, shot, check, tolerance or correct"
+      "a line begins with control, setup, backsight, azimuth, shot, struck, check, tolerance or correct"
     )
   )
 }
@@ -198,7 +206,7 @@ fn split_line(line: Int, text: Str) -> (Str, Str?) {
 
 // Notes a new setup's name, or checks that a direction, a shot or a check has a setup to belong to.
 fn track_setups(edit setups: Map<Text, Size>, line: Line) {
-  if line.entry is :direction(_) | :shot(_) | :check(_) and setups.is_empty() {
+  if line.entry is :direction(_) | :shot(_) | :struck(_) | :check(_) and setups.is_empty() {
     fail Mistake { line: line.number, message: "a setup has to come before this line" }
   }
 

@@ -45,7 +45,7 @@ test "blank lines and comments are skipped, but counted" {
 
 test "a line that can't be understood is named" {
   expect mistake_in("\nstation 1")
-    == "2: a line begins with control, setup, backsight, azimuth, shot, check, tolerance or correct"
+    == "2: a line begins with control, setup, backsight, azimuth, shot, struck, check, tolerance or correct"
 
   expect mistake_in("setup A on") == "1: expected a point number at the end of the line"
   expect mistake_in("setup A 1") == "1: expected 'on' and a point number after the setup's name"
@@ -111,4 +111,39 @@ test "a tolerance or a check that can't be understood is named" {
 
   expect mistake_in("tolerance 1 1\nsetup A on 1\ncheck 2 0-00-00 90-00-00 0")
     == "3: a slope distance has to be above zero"
+}
+
+test "the rest of a struck line is read as any shot is" {
+  line = "shot 9 45-00-00 90-00-00 7" + each("", " target 2.5") + each("", ` "#5 rebar" # bent`)
+  :shot(shot) = last_entry("setup A on 1\n{line}") else panic("it's a shot")
+  expect last_entry("setup A on 1\nstruck {line}") == :struck(shot)
+}
+
+test "a struck shot has the same mistakes as any other" {
+  (before, line) = each(
+    ("", "shot 9 0-00-00 90-00-00 7"),
+    ("setup A on 1\n", "shot 9 0-00-00 90-00-00 0"),
+    ("setup A on 1\n", "shot 9 0-00-00"),
+    ("setup A on 1\n", "shot 9 0-00-00 90-00-00 7 8"),
+  )
+
+  expect mistake_in(before + line) != "none"
+  expect mistake_in("{before}struck {line}") == mistake_in(before + line)
+}
+
+test "nothing but a shot can be struck" {
+  line = each(
+    "",
+    `"nail"`,
+    "control 2 0 0 0",
+    "setup B on 1",
+    "backsight 2 0-00-00",
+    "azimuth 0-00-00 0-00-00",
+    "tolerance 1 1",
+    "check 1 0-00-00 90-00-00 7",
+    "correct A height 1",
+    "struck shot 9 0-00-00 90-00-00 7",
+  )
+
+  expect mistake_in("tolerance 1 1\nsetup A on 1\nstruck {line}") == "3: only a shot can be struck"
 }

@@ -569,3 +569,125 @@ test "a suspect setup names its first failed check, after its doubt" with scenar
 
   expect_report(text, expected)
 }
+
+// Lines 1 to 4.
+const facing_north = """
+  control 1 1000 1000 100
+  control 2 1100 1000 100
+  setup A on 1 height 1.5 target 1.5
+  backsight 2 0-00-00
+
+  """
+
+const struck_nail = "struck shot 10 90-00-00 90-00-00 48 \"nail\"\n"
+const nail_again = "shot 10 90-00-00 90-00-00 50 \"nail\"\n"
+const struck_notice = "line 5: struck: the shot to point 10 from setup A\n"
+
+const on_the_nail = """
+  setup B on 10 height 1.5 target 1.5
+  backsight 1 0-00-00
+  shot 20 90-00-00 90-00-00 30 "corner"
+
+  """
+
+test "a struck shot leaves its number for the shot that's taken again" with scenarios {
+  with_book(facing_north + struck_nail + nail_again + on_the_nail, () => {
+    expect run_command("points book") == CommandResult {
+      stderr: struck_notice,
+      stdout: """
+        point,north,east,elevation,description
+        1,1000.000,1000.000,100.000,
+        2,1100.000,1000.000,100.000,
+        10,1000.000,1050.000,100.000,nail
+        20,1030.000,1050.000,100.000,corner
+
+        """,
+    }
+
+    expect run_command("compare book") == CommandResult {
+      stdout: struck_notice + "\nPoints that differ from the old module's: 0 of 4\n",
+    }
+  })
+}
+
+test "a struck shot's target height is left over in the old module" with scenarios {
+  struck = "struck shot 10 90-00-00 90-00-00 48 target 2.6 \"nail\"\n"
+  rest = """
+
+    point 10 "nail" moves 1.100 (north +0.000, east +0.000, up +1.100)
+      leftover target height: setup A used the one from line 5
+
+    Points that differ from the old module's: 1 of 3
+
+    """
+
+  expect_report(facing_north + struck + nail_again, struck_notice + rest)
+}
+
+test "a struck shot isn't refused, even before its setup has a direction" with scenarios {
+  text = """
+    control 1 1000 1000 100
+    control 2 1100 1000 100
+    setup A on 1 height 1.5 target 1.5
+    struck shot 10 90-00-00 90-00-00 50
+    backsight 2 0-00-00
+    shot 10 90-00-00 90-00-00 50
+
+    """
+
+  expected = """
+    line 4: struck: the shot to point 10 from setup A
+
+    Points that differ from the old module's: 0 of 3
+
+    """
+
+  expect_report(text, expected, exit_code: 0)
+}
+
+test "a struck shot leaves no point to check" with scenarios {
+  text = """
+    control 1 1000 1000 100
+    control 2 1100 1000 100
+    tolerance 0.010 0.010
+    setup A on 1 height 1.5 target 1.5
+    backsight 2 0-00-00
+    struck shot 10 90-00-00 90-00-00 48
+    shot 11 180-00-00 90-00-00 25
+    check 10 90-00-00 90-00-00 48
+
+    """
+
+  with_book(text, () => {
+    expect run_command("points book") == CommandResult {
+      exit_code: 1,
+      stderr: """
+        line 6: struck: the shot to point 10 from setup A
+        line 8: refused: the check names point 10, which isn't known
+
+        """,
+      stdout: """
+        point,north,east,elevation,description
+        1,1000.000,1000.000,100.000,
+        2,1100.000,1000.000,100.000,
+        11,975.000,1000.000,100.000,
+
+        """,
+    }
+  })
+}
+
+test "a struck shot on a taken number makes no setup doubtful" with scenarios {
+  with_book(facing_north + nail_again + struck_nail + on_the_nail, () => {
+    ran = run_command("points book")
+    expect ran.exit_code == 0
+    expect ran.stderr == "line 6: struck: the shot to point 10 from setup A\n"
+  })
+}
+
+test "a struck check stops the run" with scenarios {
+  with_book(facing_north + "tolerance 0.010 0.010\nstruck check 2 0-00-00 90-00-00 100\n", () => {
+    expect run_command(each("points book", "compare book"))
+      == CommandResult { exit_code: 2, stderr: "stood: line 6: only a shot can be struck\n" }
+  })
+}

@@ -1,9 +1,9 @@
-// Tells the reader about each line that was refused, each correction and check, and each setup's
-// warnings.
+// Tells the reader about each line that was refused or struck, each correction and check, and each
+// setup's warnings.
 import ./checks { Closure, Verdict }
 import ./doubts { Doubt }
 import ./measures { PointNumber, Position, Shift, format_length, round_length, signed }
-import ./replay { Corrected, Refused, Replay }
+import ./replay { Corrected, Refused, Replay, Struck }
 import ./survey { Mark, Placement, Setup, Survey }
 import ./suspects { Suspicion }
 import ./warnings { Warning }
@@ -63,6 +63,10 @@ fn describe_correction(survey: Survey, corrected: Corrected) -> Text {
   text = "corrected: setup {name}, which recomputes {format_points(corrected.recomputed)}"
   (number, distance) = corrected.furthest else return text
   "{text}; the largest move is {format_length(distance)}, at point {number}"
+}
+
+fn describe_strike(survey: Survey, struck: Struck) -> Text {
+  "struck: the shot to point {struck.number} from setup {survey.setups[struck.setup].name}"
 }
 
 fn describe_miss(closure: Closure) -> Text {
@@ -173,7 +177,11 @@ pub fn list(replay: Replay) -> List<Notice> {
     Notice { line, is_problem: warnings.is_problem(warning.trouble), text }
   })
 
-  notices = refusals + corrections + judged + warned
+  strikes = replay.struck.map(struck => {
+    Notice { line: struck.line, is_problem: false, text: describe_strike(replay.survey, struck) }
+  })
+
+  notices = refusals + corrections + judged + warned + strikes
   prove every at, refused in replay.refused {
     notices[at].line == refused.line.number and notices[at].is_problem
   }

@@ -28,10 +28,12 @@ static Step key_in(Entry entry) {
     }
     break;
   }
-  case Entry_shot: {
-    Observation seen = entry.shot.observation;
+  case Entry_shot:
+  case Entry_struck: {
+    Shot shot = entry.kind == Entry_shot ? entry.shot : entry.struck;
+    Observation seen = shot.observation;
     if (seen.target.is_some) cogo_target_height = seen.target.value;
-    struct cogo_xyz mark = cogo_shoot(entry.shot.number, seen.circle, seen.zenith, seen.slope_distance);
+    struct cogo_xyz mark = cogo_shoot(shot.number, seen.circle, seen.zenith, seen.slope_distance);
     step.stored = (PositionOrNone){true, from_xyz(mark)};
     break;
   }

@@ -15,7 +15,8 @@ pub data Step {
 }
 
 pub port OldModule {
-  // Each call starts the module afresh. It has no checks or corrections, so it skips them.
+  // Each call starts the module afresh. It has no checks or corrections, so it skips them. It
+  // takes a struck shot as it does any other.
   replay(entries: [Entry]) readonly -> List<Step>
     guarded claim result.size == entries.size
 }

@@ -60,6 +60,12 @@ test "a check stores no point, and leaves no target height" {
   expect shown(last_step(text + "setup B on 2").station) == "1100.000 1000.000 50.000"
 }
 
+test "a struck shot is stored like any other, and leaves its target height" {
+  line = "shot {each(2, 4)} 90-00-00 90-00-00 7 target 3\n"
+  rest = east_to_3 + "setup B on 2\nbacksight 4 0-00-00\n"
+  expect steps_of("{oriented}struck {line}{rest}") == steps_of(oriented + line + rest)
+}
+
 test "replays share no points or globals" {
   results = tasks.map([oriented, "setup A on 1\n", oriented, "setup A on 1\n"], text => {
     last_stored(text + east_to_3)

@@ -1,4 +1,5 @@
-// Replays a field book into a survey, and keeps a record of what was refused, corrected or checked.
+// Replays a field book into a survey, and keeps a record of what was refused, corrected, checked or
+// struck.
 import ./book { Check, Control, Correction, Direction, Line, Mistake, Shot }
 import ./measures { PointNumber, Shift }
 import ./survey { Refusal, Survey }
@@ -17,11 +18,15 @@ pub data Corrected {
 // A check that wasn't refused. It's judged once all of the book's corrections have been made.
 pub data Checked { line: Int, setup: Size, check: Check }
 
+// A shot that was withdrawn, and so is no part of the survey.
+pub data Struck { line: Int, setup: Size, number: PointNumber }
+
 pub data Replay {
   survey: Survey,
   refused: List<Refused>,
   corrected: List<Corrected>,
   checked: List<Checked>,
+  struck: List<Struck>,
 }
 
 // The correction was made, and is recorded with just the points that depend on its setup.
@@ -35,6 +40,7 @@ spec fn records_correction(
     and after.corrected.last() is some(record)
     and identical(after.corrected, before.corrected + [record])
     and identical(after.checked, before.checked)
+    and identical(after.struck, before.struck)
     and record.line == line
     and record.setup == correction.setup
     and survey.are_dependents(record.recomputed, before.survey, correction.setup)
@@ -87,6 +93,7 @@ spec fn records_check(before: Replay, after: Replay, line: Int, check: Check) ->
     and identical(after.survey, before.survey)
     and identical(after.refused, before.refused)
     and identical(after.corrected, before.corrected)
+    and identical(after.struck, before.struck)
 }
 
 fn Replay.check(edit self, line: Int, check: Check) {
@@ -95,12 +102,27 @@ fn Replay.check(edit self, line: Int, check: Check) {
   @checked.push(Checked { line, setup: @survey.setups.size - 1, check })
 }
 
+// The struck shot is recorded with the latest setup, and nothing else has changed.
+spec fn records_strike(before: Replay, after: Replay, line: Int, shot: Shot) -> Bool {
+  after.struck.last() is some(record)
+    and identical(after.struck, before.struck + [record])
+    and record.line == line
+    and record.setup == before.survey.setups.size - 1
+    and record.number == shot.number
+    and identical(after, Replay { ..before, struck: after.struck })
+}
+
+fn Replay.strike(edit self, line: Int, shot: Shot) {
+  @struck.push(Struck { line, setup: @survey.setups.size - 1, number: shot.number })
+}
+
 fn Replay.apply(edit self, line: Line) {
   match line.entry {
     :control(control) => @survey.add_control(line.number, control)
     :setup(start) => @survey.begin_setup(line.number, start)
     :direction(direction) => @orient(line.number, direction)
     :shot(shot) => @survey.shoot(line.number, shot)
+    :struck(shot) => @strike(line.number, shot)
     :check(check) => @check(line.number, check)
     :correction(correction) => @correct(line.number, correction)
   }
@@ -116,6 +138,7 @@ spec fn refuses(before: Replay, after: Replay, line: Line, refusal: Refusal) -> 
     and identical(after.survey, before.survey)
     and identical(after.corrected, before.corrected)
     and identical(after.checked, before.checked)
+    and identical(after.struck, before.struck)
 }
 
 // All that one line of a book does.
@@ -125,6 +148,7 @@ spec fn follows(before: Replay, after: Replay, line: Line) -> Bool {
   is_quiet = is_accepted
     and identical(after.corrected, before.corrected)
     and identical(after.checked, before.checked)
+    and identical(after.struck, before.struck)
 
   match line.entry {
     :control(control) if was.points.has(control.number) =>
@@ -136,6 +160,7 @@ spec fn follows(before: Replay, after: Replay, line: Line) -> Bool {
       refuses(before, after, line, :no_direction)
     :shot(shot) if was.points.has(shot.number) => refuses(before, after, line, :number_taken)
     :shot(shot) => is_quiet and survey.adds_shot(was, now, line.number, shot)
+    :struck(shot) => records_strike(before, after, line.number, shot)
     :check(check) if not was.points.has(check.number) =>
       refuses(before, after, line, :unknown_point(check.number))
     :check(check) => records_check(before, after, line.number, check)
@@ -171,6 +196,7 @@ spec fn leads_to(history: History, lines: [Line], end: Replay) -> Bool {
     and states[0].refused.is_empty()
     and states[0].corrected.is_empty()
     and states[0].checked.is_empty()
+    and states[0].struck.is_empty()
     and (every at, line in lines { follows(states[at], states[at + 1], line) })
     and identical(states[lines.size], end)
 }
@@ -202,7 +228,7 @@ pub fn Replay.of(lines: [Line]) -> Replay {
     every line in lines { is_accounted_for(line, result) }
   }
 
-  var replay = Replay { survey: Survey.new(), refused: [], corrected: [], checked: [] }
+  var replay = Replay { survey: Survey.new(), refused: [], corrected: [], checked: [], struck: [] }
   spec var history = History { states: [replay] }
   for at, line in lines {
     invariant leads_to(history, lines[..at], replay)

@@ -166,7 +166,7 @@ pub fn old_points(lines: [Line], survey: Survey, tolerance: F64) -> Map<PointNum
         trace.begin_setup(survey, line, start, step)
       }
       :direction(booked) => if not step.was_ignored { trace.orient(survey, line, booked) }
-      :shot(shot) => {
+      :shot(shot) | :struck(shot) => {
         if shot.observation.target is not none { trace.set_on[:target] = line }
         position = step.stored else panic("the old module stores every shot")
         causes = trace.shot_causes(survey, line, shot, step)
