@@ -13,6 +13,7 @@ pub type Fault =
   | leftover(part: Part, setup: Size, from: Int?)
   | corrected(part: Part, setup: Size)
   | reused(number: PointNumber, line: Int)
+  | struck(number: PointNumber, line: Int)
 
 // `through` is the station or the backsight that passed the fault on, if it arose earlier.
 pub data Cause { fault: Fault, explains: Gap, through: PointNumber? = none }
@@ -23,7 +24,7 @@ pub fn Cause.new(fault: Fault) -> Cause {
       in_plan: part.moves_plan,
       in_elevation: part.moves_elevation,
     }
-    :reused(_, _) => Gap { in_plan: true, in_elevation: true }
+    :reused(_, _) | :struck(_, _) => Gap { in_plan: true, in_elevation: true }
   }
 
   Cause { fault, explains }
@@ -32,7 +33,7 @@ pub fn Cause.new(fault: Fault) -> Cause {
 fn Fault.is_like(self, other: Fault) -> Bool {
   match (self, other) {
     (:leftover(a, ..), :leftover(b, ..)) | (:corrected(a, _), :corrected(b, _)) => a == b
-    (:reused(..), :reused(..)) => true
+    (:reused(..), :reused(..)) | (:struck(..), :struck(..)) => true
     else => false
   }
 }

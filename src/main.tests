@@ -691,3 +691,39 @@ test "a struck check stops the run" with scenarios {
       == CommandResult { exit_code: 2, stderr: "stood: line 6: only a shot can be struck\n" }
   })
 }
+
+test "a struck shot that isn't taken again is listed, with what rests on it" with scenarios {
+  rest = """
+    line 6: held: setup B can't place point 20, since its station, point 10, wasn't known
+
+    point 10 "nail" is struck; the old module put it at north 1000.000, east 1048.000
+      struck shot: the old module stored line 5 as point 10
+    point 20 "corner" is held; the old module put it at north 1030.000, east 1048.000
+      struck shot: the old module stored line 5 as point 10, carried through point 10
+
+    Points that differ from the old module's: 2 of 4
+
+    """
+
+  expect_report(facing_north + struck_nail + on_the_nail, struck_notice + rest)
+}
+
+test "a corner that the old module overwrote with a struck shot goes back" with scenarios {
+  shots = """
+    shot 101 90-00-00 90-00-00 20 "SW corner"
+    struck shot 101 90-00-00 90-00-00 45 "well"
+
+    """
+
+  expected = """
+    line 6: struck: the shot to point 101 from setup A
+
+    point 101 "SW corner" moves 25.000 (north +0.000, east -25.000, up +0.000)
+      struck shot: the old module stored line 6 as point 101
+
+    Points that differ from the old module's: 1 of 3
+
+    """
+
+  expect_report(facing_north + shots, expected)
+}

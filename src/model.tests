@@ -675,7 +675,7 @@ fn check(actions: [Action]) {
     expect causes.sorted() == model.causes(model.writes[at]).sorted()
     expect move.causes.map(cause => cause.through is not none).is_sorted()
     match move.change {
-      :refused => expect not model.origins.has(number)
+      :refused | :struck => expect not model.origins.has(number)
       :held => expect model.origins.has(number) and expected is none
       :moved(shift) | :lost_elevation(shift) => {
         expect expected is some(place) and shift.distance().is_near(distance(was, place), 1e-6)

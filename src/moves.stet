@@ -12,7 +12,7 @@ const smallest_move = 0.0005
 const rounding = 1e-8
 
 // A shift is from the old module's position to the survey's.
-pub type Change = moved(Shift) | lost_elevation(Shift) | held | refused
+pub type Change = moved(Shift) | lost_elevation(Shift) | held | refused | struck
 
 pub data Move {
   number: PointNumber,
@@ -43,7 +43,14 @@ fn move_of(number: PointNumber, old_point: OldPoint, survey: Survey) -> Move? {
   claim if result is some(move) { move.number == number and is_true(move, old_point, survey) }
 
   (was, now) = (old_point.position, survey.position(number))
-  change: Change = if survey.points.has(number) { try change_between(was, now) } else { :refused }
+  change: Change = if survey.points.has(number) {
+    try change_between(was, now)
+  } else if old_point.is_struck {
+    :struck
+  } else {
+    :refused
+  }
+
   description = survey.points.get(number)?.description else old_point.description
   Move { number, description, was, change, causes: causes_of(old_point, now) }
 }
@@ -59,7 +66,8 @@ spec fn is_in_place(was: Position, now: Position?) -> Bool {
 spec fn is_true(move: Move, old_point: OldPoint, survey: Survey) -> Bool {
   now = survey.position(move.number)
   identical(move.was, old_point.position) and match move.change {
-    :refused => not survey.points.has(move.number)
+    :refused => not survey.points.has(move.number) and not old_point.is_struck
+    :struck => not survey.points.has(move.number) and old_point.is_struck
     :held => survey.points.has(move.number) and now is none
     :moved(shift) | :lost_elevation(shift) => now is some(position)
       and identical(shift, Shift.between(old_point.position, position))

@@ -27,6 +27,7 @@ table Plant       | cause: Str {
   no_height       | "leftover instrument height"
   no_target       | "leftover target height"
   reused_number   | "reused number"
+  struck_shot     | "struck shot"
 }
 
 const marks = "control 0 0 0 5\ncontrol 1 50 1 6\ncontrol 2 100 0 7\ncontrol 99 -900 700 8\n"
@@ -52,6 +53,7 @@ fn leg_text(index: Int, leg: Leg, plant: Plant?) -> Text {
     some(:no_height) => height = ""
     some(:no_target) => target = ""
     some(:reused_number) => after = "control {index + 3} 800 -600 9"
+    some(:struck_shot) => after = "struck shot {index + 3} 90-00-00 80-00-00 900"
     none => {}
   }
 
@@ -108,9 +110,12 @@ test "one mistake moves the points after it, and is the only cause of each" (
       expect move.causes.size == 1
       text = report.describe_cause(reduced, move.causes[0])
       expect text.starts_with(plant.cause)
-      expect text.contains(
-        if plant is :reused_number { "overwrote point {at + 3}" } else { "setup S{at} " }
-      )
+      expect text.contains(match plant {
+        :reused_number => "overwrote point {at + 3}"
+        :struck_shot => "as point {at + 3}"
+        else => "setup S{at} "
+      })
+
       expect text.contains("carried") == (move.number > at + 3)
     }
   }

@@ -22,6 +22,7 @@ fn describe_move(move: Move) -> Text {
     :lost_elevation(shift) => "has no elevation, and on the plan moves {format_shift(shift)}"
     :held => "is held; the old module put it at {format_plan(move.was)}"
     :refused => "is refused; the old module put it at {format_plan(move.was)}"
+    :struck => "is struck; the old module put it at {format_plan(move.was)}"
   }
 
   "point {move.number}{label} {change}"
@@ -38,6 +39,7 @@ pub fn describe_cause(survey: Survey, cause: Cause) -> Text {
       "corrected {part.words}: setup {survey.setups[setup].name} used the one first booked"
     }
     :reused(number, line) => "reused number: line {line} overwrote point {number}"
+    :struck(number, line) => "struck shot: the old module stored line {line} as point {number}"
   }
 
   if cause.through is some(number) { "{fault}, carried through point {number}" } else { fault }

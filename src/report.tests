@@ -45,3 +45,13 @@ test "a point that loses its elevation or its position is listed" {
       `point 6 "early" is refused; the old module put it at north 1010.000, east 1000.000`,
     ]
 }
+
+test "a number with no point is struck or refused, as its last shot was" {
+  refused = `shot 6 0-00-00 90-00-00 10 "early"`
+  struck = `struck shot 6 0-00-00 90-00-00 20 "bad"`
+  expect moves_after(["setup B on 1", refused, struck])
+    == [`point 6 "bad" is struck; the old module put it at north 1020.000, east 1000.000`]
+
+  expect moves_after(["setup B on 1", struck, refused])
+    == [`point 6 "early" is refused; the old module put it at north 1010.000, east 1000.000`]
+}

@@ -10,8 +10,9 @@ import ./trigonometry { Frame }
 // As in legacy/cogo.c, a shorter backsight gives no direction.
 const shortest_sight = 0.0005
 
-// A point as the old module last stored it. The nearest causes come first.
-pub data OldPoint { position: Position, description: Text, causes: List<Cause> }
+// A point as the old module last stored it, perhaps from a struck shot. The nearest causes come
+// first.
+pub data OldPoint { position: Position, description: Text, is_struck: Bool, causes: List<Cause> }
 
 type Trace {
   // Lengths or degrees that are within this of each other count as the same.
@@ -112,13 +113,14 @@ fn Trace.height_causes(self, setup: Setup, shot: Shot, step: Step) -> List<Cause
 fn angle_between(a: F64, b: F64) -> F64 { (a - b - 360.0 * ((a - b) / 360.0).round()).abs() }
 
 // A direction that comes to the right one moves nothing, though it's still why a shot was refused.
-fn Trace.turn_causes(self, survey: Survey, line: Int, shot: Shot, step: Step) -> List<Cause> {
-  is_established = survey.points.get(shot.number) is some(point) and point.line <= line
+fn Trace.turn_causes(self, survey: Survey, line: Line, shot: Shot, step: Step) -> List<Cause> {
+  is_established = survey.points.get(shot.number) is some(point) and point.line <= line.number
+  is_lost_to_refusal = not is_established and line.entry is not :struck(_)
   is_right = @zero_azimuth is some(right) and angle_between(right, step.zero_azimuth) < @tolerance
-  if is_established and is_right { [] } else { @direction_causes }
+  if is_right and not is_lost_to_refusal { [] } else { @direction_causes }
 }
 
-fn Trace.shot_causes(self, survey: Survey, line: Int, shot: Shot, step: Step) -> List<Cause> {
+fn Trace.shot_causes(self, survey: Survey, line: Line, shot: Shot, step: Step) -> List<Cause> {
   causes = @station_causes
     + @turn_causes(survey, line, shot, step)
     + @height_causes(survey.setups[@setup], shot, step)
@@ -126,8 +128,9 @@ fn Trace.shot_causes(self, survey: Survey, line: Int, shot: Shot, step: Step) ->
   faults.without_repeats(causes.sorted_by(cause => cause.through is not none))
 }
 
-// `locate` gives where the survey would have put this line's point. A reused number accounts only
-// for how that misses the established point, and the line's own causes account for the rest.
+// `locate` gives where the survey would have put this line's point. A reused number or a struck
+// shot accounts only for how that misses the established point, and the line's own causes account
+// for the rest.
 fn Trace.store(
   edit self,
   survey: Survey,
@@ -137,9 +140,13 @@ fn Trace.store(
   locate: fn() -> Position?,
 ) {
   var stored = point
+  cause = Cause(if stored.is_struck { :struck(number, line) } else { :reused(number, line) })
   if survey.points.get(number) is some(established) and established.line < line {
     miss = Gap.between(locate(), survey.position(number), @tolerance)
-    stored.causes = miss.filter([Cause(:reused(number, line))]) + stored.causes
+    stored.causes = miss.filter([cause]) + stored.causes
+  } else if stored.is_struck {
+    // There's no point to miss yet. One that comes later is no use to a setup that named this one.
+    stored.causes.insert(0, cause)
   }
 
   @points[number] = stored
@@ -155,6 +162,7 @@ pub fn old_points(lines: [Line], survey: Survey, tolerance: F64) -> Map<PointNum
         point = OldPoint {
           position: control.position,
           description: control.description,
+          is_struck: false,
           causes: [],
         }
 
@@ -169,8 +177,9 @@ pub fn old_points(lines: [Line], survey: Survey, tolerance: F64) -> Map<PointNum
       :shot(shot) | :struck(shot) => {
         if shot.observation.target is not none { trace.set_on[:target] = line }
         position = step.stored else panic("the old module stores every shot")
-        causes = trace.shot_causes(survey, line, shot, step)
-        point = OldPoint { position, description: shot.description, causes }
+        causes = trace.shot_causes(survey, lines[index], shot, step)
+        is_struck = lines[index].entry is :struck(_)
+        point = OldPoint { position, description: shot.description, is_struck, causes }
         shots = survey.setups[trace.setup].shots
         trace.store(survey, line, shot.number, point, () => shots.locate(shot.observation))
       }

@@ -219,3 +219,51 @@ test "a fault that comes by the station in elevation and by the backsight on the
     "5 corrected direction: setup A used the one first booked, carried through point 4",
   ]
 }
+
+fn strike(number: Int) -> Text { "struck {shoot(number)}" }
+
+test "a struck shot comes before its line's other causes" {
+  expect causes_after(["setup B on 3 target 2", sight(1), strike(4)]) == [
+    "4 struck shot: the old module stored line 8 as point 4",
+    "4 leftover instrument height: setup B used the one from line 3",
+  ]
+}
+
+test "a struck shot on a taken number is only blamed where it misses" {
+  again: List<Text> = ["struck shot 3 90-00-00 90-00-00 100"]
+  expect causes_after(again).is_empty()
+  expect causes_after(again + ["correct A height 1"])
+    == ["3 corrected instrument height: setup A used the one first booked"]
+
+  // It's only lower, so it turns nothing.
+  lower: List<Text> = ["struck shot 3 90-00-00 90-00-00 100 target 3"]
+  expect causes_after(lower + [setup_line("B", 2), sight(3), shoot(4), "correct B height 1"]) == [
+    "3 struck shot: the old module stored line 6 as point 3",
+    "4 corrected instrument height: setup B used the one first booked",
+  ]
+}
+
+test "a struck shot before the direction is only blamed on the leftover if that was wrong" {
+  struck = "4 struck shot: the old module stored line 7 as point 4"
+  expect causes_after([setup_line("B", 1), strike(4), sight(2)]) == [struck]
+  expect causes_after([setup_line("B", 1), strike(4), sight(3)])
+    == [struck, "4 leftover direction: setup B used the one from line 4"]
+}
+
+test "a setup that named a struck shot is held for it, even if it's later taken again exactly" {
+  (station, backsight) = each((4, 1), (1, 4))
+  naming_4 = [setup_line("B", station), sight(backsight), shoot(5)]
+  again: List<Text> = [setup_line("C", 1), sight(2), shoot(4)]
+  expect causes_after([strike(4)][..] + naming_4 + again)
+    == ["5 struck shot: the old module stored line 6 as point 4, carried through point 4"]
+}
+
+test "a struck shot hides an earlier one, but not a reused number" {
+  overwrite: List<Text> = [shoot(3), setup_line("B", 3), sight(1), strike(4)]
+  on_4 = [setup_line("C", 4), sight(3), strike(5)]
+  on_5 = [setup_line("D", 5), "azimuth 0-00-00 0-00-00", shoot(6)]
+  expect causes_after(overwrite + on_4 + on_5).filter(cause => cause.starts_with("6")) == [
+    "6 struck shot: the old module stored line 12 as point 5, carried through point 5",
+    "6 reused number: line 6 overwrote point 3, carried through point 5",
+  ]
+}
