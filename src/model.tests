@@ -4,10 +4,12 @@
 import random { Rng }
 import ./book
 import ./coordinates
+import ./measures { PointNumber, Position }
 import ./moves
 import ./notices
 import ./replay { Replay }
 import ./report
+import ./tracing
 
 // With so few numbers, they're often reused or unknown. Points 0 and 1 begin as control.
 type Number = Int where 0 <= it <= 7
@@ -55,6 +57,8 @@ data Write { number: Int, line: Int, place: Place, origin: Origin, memory: Memor
 data Tie { line: Int, setup: Int, sight: Sight, limits: Limits }
 
 type Model {
+  // If a shot falls on one of these lines, it's struck.
+  strikes: Set<Int>,
   lines: List<Text> = [],
   stands: List<Stand> = [],
   setup_lines: List<Int> = [],
@@ -71,6 +75,8 @@ type Model {
   largest_moves: List<F64?> = [],
   limits: Limits? = none,
   ties: List<Tie> = [],
+  // Each struck shot's notice, by its line.
+  struck: Map<Int, Text> = Map(),
   // The old module.
   writes: List<Write> = [],
   last_writes: Map<Int, Int> = Map(),
@@ -204,9 +210,14 @@ fn Model.tie_in(edit self, sight: Sight) {
 }
 
 fn Model.shoot(edit self, sight: Sight) {
-  @lines.push("shot {sight_words(sight)}")
   latest = @stands.size - 1
-  @establish(sight.number, :seen(latest, sight), @stands[latest].values.aim is not none)
+  if @strikes.has(@lines.size + 1) {
+    @lines.push("struck shot {sight_words(sight)}")
+    @struck[@lines.size] = "struck: the shot to point {sight.number} from setup S{latest}"
+  } else {
+    @lines.push("shot {sight_words(sight)}")
+    @establish(sight.number, :seen(latest, sight), @stands[latest].values.aim is not none)
+  }
 
   // A shot's own target height isn't its setup's.
   if sight.target is some(own) { @memory.target = Global { value: own, line: @lines.size } }
@@ -297,8 +308,8 @@ fn Model.correct(
   @largest_moves.push(distances.max_by(length => length))
 }
 
-fn modelled(actions: [Action]) -> Model {
-  var model = Model {}
+fn modelled(actions: [Action], strikes: Set<Int> = Set()) -> Model {
+  var model = Model { strikes }
   model.tolerate(Limits { plan: 3, elevation: 2, growth: 2 })
   model.control(0, 1, 1)
   model.control(1, 2, 2)
@@ -390,7 +401,7 @@ fn Model.is_turned(self, setup: Int, used: F64) -> Bool {
 fn Model.direction_blames(self, setup: Int, write: Write) -> List<Blame> {
   Memory { zero, sighted, .. } = write.memory
   is_established = @established_on.get(write.number) is some(line) and line <= write.line
-  if is_established and not @is_turned(setup, zero.value) { return [] }
+  if (is_established or @struck.has(write.line)) and not @is_turned(setup, zero.value) { return [] }
   own = blame_for("direction", zero, setup)
   (stand, booked) = (@stands[setup], @booked[setup])
   is_same_backsight = backsight_of(stand.values.aim) == backsight_of(booked.values.aim)
@@ -412,7 +423,11 @@ fn Model.blames(self, write: Write, respect: Respect) -> List<Blame> {
   var blames = List<Blame>()
   misses =
     @locate(write.origin).map(place => is_off(place, @place(write.number), respect)) else true
-  if @established_on.get(write.number) is some(line) and line < write.line and misses {
+  is_taken = @established_on.get(write.number) is some(line) and line < write.line
+  if @struck.has(write.line) {
+    detail = "the old module stored line {write.line} as point {write.number}"
+    if misses or not is_taken { blames.push(Blame { kind: "struck shot", detail }) }
+  } else if is_taken and misses {
     detail = "line {write.line} overwrote point {write.number}"
     blames.push(Blame { kind: "reused number", detail })
   }
@@ -593,6 +608,7 @@ fn check_notices(model: Model, replay: Replay) {
   var expected = List<Told>()
   for line in model.refused_lines { expected.push((line, true, "refused")) }
   for line in model.corrected_lines { expected.push((line, false, "corrected")) }
+  for line, text in model.struck { expected.push((line, false, text)) }
   for setup in 0..model.stands.size { expected += model.setup_notices(setup) }
   noticed = notices.list(replay)
   for tie in model.ties {
@@ -634,8 +650,8 @@ fn check_csv(model: Model, csv: Str) {
   }
 }
 
-fn check(actions: [Action]) {
-  model = modelled(actions)
+fn check(actions: [Action], strikes: Set<Int> = Set()) {
+  model = modelled(actions, strikes)
   lines = book.parse(model.lines.join("\n"))
   replay = Replay.of(lines)
   expect replay.refused.map(refused => refused.line.number) == model.refused_lines
@@ -675,7 +691,10 @@ fn check(actions: [Action]) {
     expect causes.sorted() == model.causes(model.writes[at]).sorted()
     expect move.causes.map(cause => cause.through is not none).is_sorted()
     match move.change {
-      :refused | :struck => expect not model.origins.has(number)
+      :refused | :struck => {
+        expect not model.origins.has(number)
+        expect (move.change is :struck) == model.struck.has(model.writes[at].line)
+      }
       :held => expect model.origins.has(number) and expected is none
       :moved(shift) | :lost_elevation(shift) => {
         expect expected is some(place) and shift.distance().is_near(distance(was, place), 1e-6)
@@ -788,4 +807,68 @@ test "checks and tolerances add their own notices, and change nothing else" (see
   }
 
   expect rest == outputs(without)
+}
+
+// A book has from a quarter to all of its shots struck.
+fn any_strikes(edit rng: Rng, actions: [Action]) -> Set<Int> {
+  one_in = pick(edit rng, [1, 2, 3, 3, 4, 4])
+  var strikes = Set<Int>()
+  for line in 1..=modelled(actions).lines.size {
+    if rng.below(one_in) == 0 { _ = strikes.add(line) }
+  }
+
+  strikes
+}
+
+test "any book with struck shots agrees with the model" (actions: List<Action>, seed: u64) {
+  var rng = random.new(seed)
+  check(actions, any_strikes(edit rng, actions))
+}
+
+test "a crowded traverse with struck shots agrees with the model" (seed: u64) {
+  set_time_limit(120s)
+  var rng = random.new(seed)
+  for _ in 0..10 {
+    actions = crowded_book(edit rng)
+    check(actions, any_strikes(edit rng, actions))
+  }
+}
+
+fn struck_book(seed: u64) -> List<Text> {
+  var rng = random.new(seed)
+  actions = crowded_book(edit rng)
+  modelled(actions, any_strikes(edit rng, actions)).lines
+}
+
+fn replay_of(book_lines: [Text]) -> Replay { Replay.of(book.parse(book_lines.join("\n"))) }
+
+test "deleting the struck lines changes no coordinate" (seed: u64) {
+  lines = struck_book(seed)
+  without = lines.filter(line => not line.starts_with("struck"))
+  expect coordinates.to_csv(replay_of(lines).survey)
+    == coordinates.to_csv(replay_of(without).survey)
+}
+
+test "a struck shot adds one notice, which isn't a problem, and changes no other" (seed: u64) {
+  lines = struck_book(seed)
+  var rest = notices.list(replay_of(lines)), blanked = copy lines
+  for index, line in lines {
+    if not line.starts_with("struck") { continue }
+    blanked[index] = ""
+    at = rest.find_where(notice => notice.line == index + 1) else panic("it has no notice")
+    expect not rest.remove(at).is_problem
+  }
+
+  expect rest == notices.list(replay_of(blanked))
+}
+
+fn old_positions(book_lines: [Text]) -> Map<PointNumber, Position> {
+  lines = book.parse(book_lines.join("\n"))
+  points = tracing.old_points(lines, Replay.of(lines).survey, tolerance: rounding)
+  Map.of_pairs(points.map((number, point) => (number, point.position)))
+}
+
+test "striking shots changes none of the old module's positions" (seed: u64) {
+  lines = struck_book(seed)
+  expect old_positions(lines) == old_positions(lines.map(line => copy line.trim_prefix("struck ")))
 }
