@@ -133,6 +133,10 @@ pub fn list(replay: Replay) -> List<Notice> {
     any notice in result { notice.line == corrected.line and not notice.is_problem }
   }
 
+  claim every struck in replay.struck {
+    any notice in result { notice.line == struck.line and not notice.is_problem }
+  }
+
   // Every check gets a notice, which is a problem unless it passes.
   claim every checks.judge(_) returned verdicts {
     every verdict in verdicts {

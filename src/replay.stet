@@ -177,6 +177,11 @@ fn Replay.enter(edit self, line: Line) {
       and (old @survey).setups.last()?.placement.reference is not none)
   claim if succeeds { follows(old self, self, line) }
 
+  // A struck shot makes no point, takes no number and is never refused.
+  claim if line.entry is :struck(_) {
+    identical(@survey, old @survey) and identical(@refused, old @refused)
+  }
+
   // Only a correction can move an established point.
   claim line.entry is :correction(_) or survey.keeps_points(old @survey, @survey)
 
@@ -202,8 +207,12 @@ spec fn leads_to(history: History, lines: [Line], end: Replay) -> Bool {
 }
 
 // Whether the line's point still has its number, or its check awaits a verdict, or else it was
-// reported as refused.
+// reported as struck or refused.
 spec fn is_accounted_for(line: Line, replay: Replay) -> Bool {
+  if line.entry is :struck(_) {
+    return any struck in replay.struck { struck.line == line.number }
+  }
+
   is_established = match line.entry {
     :control(Control { number, .. }) | :shot(Shot { number, .. }) =>
       replay.survey.points.get(number)?.line == line.number
@@ -223,7 +232,7 @@ pub fn Replay.of(lines: [Line]) -> Replay {
 
   claim if fails { Replay.enter failed _ }
 
-  // No point or check is silently lost, and no point replaced.
+  // No point, check or struck shot is silently lost, and no point replaced.
   claim if succeeds {
     every line in lines { is_accounted_for(line, result) }
   }
