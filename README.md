@@ -13,7 +13,7 @@ Here is part of [that report](examples/lot-14.report). A move is from the old po
 
 A cause that's "carried through" a point is only the nearest fault of its kind, and may not be the largest. Look that point up in the report, and keep following "carried through" back, to find earlier faults of the same kind.
 
-Both commands also report each refusal, correction, check, held, doubtful or suspect setup and missing height, which `points` does on standard error. The exit code is 0 if all is well, 1 if anything is refused, held or doubtful, a check fails or `compare` lists a point, 2 if the book or the command line can't be read, and 3 if the report, the CSV or a notice couldn't be written. A closed pipe gives 141, as usual. The notice of a missing height doesn't change the code, since some jobs need no elevations.
+Both commands also report each refusal, correction, check, struck shot, held, doubtful or suspect setup and missing height, which `points` does on standard error. The exit code is 0 if all is well, 1 if anything is refused, held or doubtful, a check fails or `compare` lists a point, 2 if the book or the command line can't be read, and 3 if the report, the CSV or a notice couldn't be written. A closed pipe gives 141, as usual. The notice of a missing height doesn't change the code, since some jobs need no elevations, and nor does that of a struck shot.
 
 ## The field book
 
@@ -22,6 +22,7 @@ Both commands also report each refusal, correction, check, held, doubtful or sus
     backsight POINT CIRCLE
     azimuth AZIMUTH CIRCLE
     shot POINT CIRCLE ZENITH SLOPE_DISTANCE [target H] ["description"]
+    struck shot POINT CIRCLE ZENITH SLOPE_DISTANCE [target H] ["description"]
     tolerance PLAN ELEVATION [ppm N]
     check POINT CIRCLE ZENITH SLOPE_DISTANCE [target H] ["description"]
     correct NAME [on POINT] [height H] [target H] [backsight POINT CIRCLE | azimuth AZIMUTH CIRCLE]
@@ -38,8 +39,22 @@ Each setup has one `backsight` or `azimuth` line, which gives its reference dire
 | A shot with its own `target` | keeps that for later shots | goes back to the setup's |
 | A point number that's used again | overwrites the point | refuses the line, and says how far it misses |
 | A station or backsight whose number was used again | uses the last point with that number | uses the first, and calls the setup *doubtful* |
+| A `struck` shot | stores it like any other, and keeps its `target` | makes no point, and says that it's *struck* |
 | A check on a known point | skips it | says how far it misses, and if that's too far, which setups are *suspect* |
 | A correction | can't go back | recomputes the points that depend on the setup |
+
+### Striking out a bad shot
+
+If the crew fluffed a shot, put `struck` before its line, and don't delete it. Only a shot can be struck. It makes no point and is never refused, and a free number stays free for the shot that's taken again. Both commands give it a notice:
+
+    line 5: struck: the shot to point 10 from setup A
+
+The coordinates are the same as if the line were deleted, but `compare` still shows what the old module did with it. Here the shot wasn't taken again:
+
+    point 10 "nail" is struck; the old module put it at north 1000.000, east 1048.000
+      struck shot: the old module stored line 5 as point 10
+
+That cause is also given where the struck shot overwrote a good point, and is carried through later setups.
 
 ### Checking a traverse
 
@@ -72,7 +87,8 @@ The proofs start from a book's lines once they've been read, and don't cover wha
 
 - The survey is what the lines do, each once and in order. A line changes only its own point or setup, apart from what a correction recomputes.
 - No line but a correction moves or replaces an established point.
-- A shot is refused, and changes nothing, exactly when its setup has no reference direction or its number is taken. A control point is refused exactly when its number is taken.
+- A shot that isn't struck is refused, and changes nothing, exactly when its setup has no reference direction or its number is taken. A control point is refused exactly when its number is taken.
+- A struck shot changes no point or setup, takes no number and is never refused. It gets a notice with its line number, which isn't marked as a problem. That it gets no second one, and leaves the exit code alone, is only tested.
 - Every refusal gets a notice with its line number, and the exit code then isn't 0. So each point in the book keeps its number, or is reported.
 - If a write is reported to have failed, the exit code isn't 0 or 1.
 - A new setup starts with no direction, and with only the heights on its own line. It then gets just the direction and circle reading that were booked for it.
@@ -84,13 +100,14 @@ The proofs start from a book's lines once they've been read, and don't cover wha
 - A check changes no point or setup. It's refused exactly when its setup has no reference direction or its point isn't known. Any other is judged on the finished survey, and gets a notice with its line number. The exit code is 0 only if every check passes.
 - A check is held exactly when either end has no position. Otherwise it passes exactly when its miss, from the point to the C code's answer for its own setup and observation, is within its tolerance, with both rounded to thousandths. Which tolerance it gets, working out a shift and adding up the route's length are only tested.
 - A point with a position is found suspect exactly when its setup observed a leg of a failed check's route, or depends on one that did, through any number of stations and backsights. A setup on such a route is given the first of those checks. Each finding gets a notice on its setup's line, whose words are only tested.
-- Of the old module's points, `compare` lists exactly those that have no position, have no elevation or are 0.0005 or more away, each with the shift between its own two positions. Finding the old positions and working out a shift are only tested.
+- Of the old module's points, `compare` lists exactly those that have no position, have no elevation or are 0.0005 or more away, each with the shift between its own two positions. Finding the old positions, whether each came from a struck shot, and working out a shift are only tested.
 
 ## What's only tested
 
 Reading the book, all of the C code, following the old module, the causes, why a setup is said to be held or doubtful, whether a station or a backsight is named for a suspect one, the order of the notices, that no check gets a second one, a correction's largest move, the exit code for a held setup, a missing height or a listed point, and all wording and printing.
 
-- Generated books are compared with a model that has its own trigonometry (src/model.tests), for coordinates, the CSV, refusals, recomputed points, which lines get a notice, which points are listed and their distances. Each point's causes, and the notices of checks that aren't refused, doubtful and suspect setups and missing heights, have to be the model's, word for word, with none added or missing. With their checks and tolerances taken out, those books have to give the same coordinates, moves, causes and other notices.
+- Generated books are compared with a model that has its own trigonometry (src/model.tests), for coordinates, the CSV, refusals, recomputed points, which lines get a notice, which points are listed and their distances. Each point's causes, and the notices of struck shots, checks that aren't refused, doubtful and suspect setups and missing heights, have to be the model's, word for word, with none added or missing. With their checks and tolerances taken out, those books have to give the same coordinates, moves, causes and other notices.
+- Those books are also tried with some or all of their shots struck. The coordinates then have to be those of the book with those lines deleted, and the old module's positions those of the book with nothing struck. Each struck shot has to add one notice, and change no other.
 - That model follows the rules for causes in NOTES.md. So src/moves.tests also plants one mistake of each kind in a sound traverse, and expects it to be the only cause of every move, among decoys that move nothing and beside an unrelated job. With no mistake, the coordinates have to be the old module's exactly.
 - src/notices.tests books a day's work twice, once with no number reused, and expects each point that comes out elsewhere to be named in a notice.
 - src/suspects.tests books one leg of a traverse too long. If the closing check fails, it expects each point that comes out elsewhere to be named in a notice. src/routes.tests compares routes with those found leg by leg.
