@@ -83,28 +83,48 @@ Start with the setup whose point "was reused". That also settles those like C, w
 
 ## What's proved
 
-The proofs start from a book's lines once they've been read, and don't cover what is worded or printed. They hold whatever the C code returns, and don't rule out a crash.
+The proofs start from a book's lines once they've been read, and don't rule out a crash. The rules below share three gaps, which are only tested:
 
-- The survey is what the lines do, each once and in order. A line changes only its own point or setup, apart from what a correction recomputes.
+- **The arithmetic.** It's proved that the C code is given the right values, but not that it uses them correctly. Nor is working out the distance between two positions proved.
+- **The notices.** "Gets a notice" means that there's at least one for that line of the book. It isn't proved what a notice says, which points it names, that none is repeated, or that a setup with several troubles gets one for each.
+- **The printing** of the notices, the report and the CSV.
+
+Points and setups:
+
+- Each line is applied once, in order. It changes only its own point or setup, apart from what a correction recomputes.
 - No line but a correction moves or replaces an established point.
-- A shot that isn't struck is refused, and changes nothing, exactly when its setup has no reference direction or its number is taken. A control point is refused exactly when its number is taken.
-- A struck shot changes no point or setup, takes no number and is never refused. It gets a notice with its line number, which isn't marked as a problem. That it gets no second one, and leaves the exit code alone, is only tested.
-- Every refusal gets a notice with its line number, and the exit code then isn't 0. So each point in the book keeps its number, or is reported.
-- If a write is reported to have failed, the exit code isn't 0 or 1.
+- A shot that isn't struck is refused exactly when its setup has no reference direction or its number is taken. A control point is refused exactly when its number is taken.
+- A refused line changes nothing, and gets a notice.
+- A struck shot changes no point or setup, takes no number, is never refused, and gets a notice.
 - A new setup starts with no direction, and with only the heights on its own line. It then gets just the direction and circle reading that were booked for it.
 - A station or a backsight is the point that had its number when it was named, in the setup or in a correction. If there was none, nothing stands in for it.
-- After every line, each shot's position is the C code's answer for that shot's own observation, with its setup's own heights and direction, from where the station and backsight now are. A shot is held only if one of those two has no position, or the C code finds no direction.
-- A correction sets the values that it gives, and no others. The points recorded as recomputed are exactly those that depend on that setup, through stations and backsights, and no other point moves. A correction is refused, and changes nothing, exactly when it names a point that's unknown, or was shot from that setup or a later one.
-- A point with a position is found doubtful exactly when its setup rests on a reused number, through any number of stations and backsights. A reuse counts only if it came before the crew's line that named the point, and never against one that a correction gave.
-- A shot is found to be held exactly when it has no position, and to lack a height exactly when its own setup has none that it needs. Each of those findings, and each doubt, gets a notice on its setup's line. Writing the points' numbers and the reason into that notice is only tested.
-- A check changes no point or setup. It's refused exactly when its setup has no reference direction or its point isn't known. Any other is judged on the finished survey, and gets a notice with its line number. The exit code is 0 only if every check passes.
-- A check is held exactly when either end has no position. Otherwise it passes exactly when its miss, from the point to the C code's answer for its own setup and observation, is within its tolerance, with both rounded to thousandths. Which tolerance it gets, working out a shift and adding up the route's length are only tested.
-- A point with a position is found suspect exactly when its setup observed a leg of a failed check's route, or depends on one that did, through any number of stations and backsights. A setup on such a route is given the first of those checks. Each finding gets a notice on its setup's line, whose words are only tested.
-- Of the old module's points, `compare` lists exactly those that have no position, have no elevation or are 0.0005 or more away, each with the shift between its own two positions. Finding the old positions, whether each came from a struck shot, and working out a shift are only tested.
+- After every line, each shot's position comes from its own observation, its setup's own heights and direction, and where the station and backsight now are. A shot is held only if one of those two has no position, or the C code finds no direction.
+
+Corrections:
+
+- A correction sets the values that it gives, and no others. It recomputes exactly the points that depend on that setup, through stations and backsights, and no other point moves.
+- A correction is refused exactly when it names a point that's unknown, or was shot from that setup or a later one.
+
+Checks:
+
+- A check changes no point or setup. It's refused exactly when its setup has no reference direction or its point isn't known. Any other check is judged after all corrections, and gets a notice.
+- A check is held exactly when either end has no position. Otherwise it passes exactly when its miss is within its tolerance, with both rounded to thousandths. If either end has no elevation, only the plan is judged. Choosing its `tolerance` line and adding up its route's length are only tested.
+
+Warnings, for which the point's setup gets a notice:
+
+- A shot is held exactly when it has no position, and is missing a height exactly when its own setup lacks one that it needs.
+- A point with a position is doubtful exactly when its setup rests on a reused number, through any number of stations and backsights. A reuse counts only if it came before the line that named that station or backsight, and never if a correction named it. A struck shot isn't a reuse, so it raises no doubt even if the crew stood on its mark.
+- A point with a position is suspect exactly when its setup observed a leg of a failed check's route, or depends on one that did, through any number of stations and backsights.
+
+The comparison and the exit code:
+
+- Of the old module's points, `compare` lists exactly those that now have no position, have no elevation or are 0.0005 or more away. Each move is from the point's old position to its new one. Finding the old module's points, and whether each came from a struck shot, is only tested.
+- The exit code is 0 only if no line is refused and every check passes.
+- If a write is reported to have failed, the exit code isn't 0 or 1.
 
 ## What's only tested
 
-Reading the book, all of the C code, following the old module, the causes, why a setup is said to be held or doubtful, whether a station or a backsight is named for a suspect one, the order of the notices, that no check gets a second one, a correction's largest move, the exit code for a held setup, a missing height or a listed point, and all wording and printing.
+Besides those gaps: reading the book, all of the C code, following the old module, the causes, the order of the notices, and the other rules for the exit code. Those include giving 1 for a held setup or a listed point, and 0 when all is well, even with a notice of a struck shot or a missing height.
 
 - Generated books are compared with a model that has its own trigonometry (src/model.tests), for coordinates, the CSV, refusals, recomputed points, which lines get a notice, which points are listed and their distances. Each point's causes, and the notices of struck shots, checks that aren't refused, doubtful and suspect setups and missing heights, have to be the model's, word for word, with none added or missing. With their checks and tolerances taken out, those books have to give the same coordinates, moves, causes and other notices.
 - Those books are also tried with some or all of their shots struck. The coordinates then have to be those of the book with those lines deleted, and the old module's positions those of the book with nothing struck. Each struck shot has to add one notice, and change no other.
