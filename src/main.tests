@@ -677,11 +677,37 @@ test "a struck shot leaves no point to check" with scenarios {
   })
 }
 
-test "a struck shot on a taken number makes no setup doubtful" with scenarios {
-  with_book(facing_north + nail_again + struck_nail + on_the_nail, () => {
-    ran = run_command("points book")
-    expect ran.exit_code == 0
-    expect ran.stderr == "line 6: struck: the shot to point 10 from setup A\n"
+// A second nail is shot as point 10 and struck, and the crew may have stood on either.
+const two_nails = """
+  control 1 1000 1000 100
+  setup A on 1 height 1.5 target 1.5
+  azimuth 0-00-00 0-00-00
+  shot 10 90-00-00 90-00-00 50 "nail"
+  struck shot 10 0-00-00 90-00-00 80 "nail"
+  setup B on 10 height 1.5 target 1.5
+  backsight 1 0-00-00
+  shot 20 180-00-00 90-00-00 30 "corner"
+
+  """
+
+test "a struck shot on a taken number raises a doubt, until it's settled" with scenarios {
+  stdout = """
+    point,north,east,elevation,description
+    1,1000.000,1000.000,100.000,
+    10,1000.000,1050.000,100.000,nail
+    20,1000.000,1080.000,100.000,corner
+
+    """
+
+  doubt =
+    "line 6: doubtful: setup B places point 20, but its station, point 10, was reused on line 5"
+  settled =
+    "line 9: corrected: setup B, which recomputes point 20; the largest move is 0.000, at point 20"
+
+  (correction, exit_code, notice) = each(("", u8(1), doubt), ("correct B on 10", u8(0), settled))
+  with_book(two_nails + correction, () => {
+    expect run_command("points book")
+      == CommandResult { exit_code, stdout, stderr: "{struck_notice}{notice}\n" }
   })
 }
 
