@@ -42,15 +42,20 @@ fn doubt_about(role: Role, mark: Mark, reuses: [Reuse], earlier: [Doubt?]) -> Do
 }
 
 // Whether a line gave the mark's number again, after it was taken and before the crew named it.
+// Such a line is either refused or struck.
 spec fn was_reused(mark: Mark, replay: Replay) -> Bool {
-  mark.booked_on is some(booked_on)
-    and replay.survey.points.get(mark.number) is some(point)
-    and any refused in replay.refused {
-      point.line < refused.line.number < booked_on and match refused.line.entry {
-        :control(Control { number, .. }) | :shot(Shot { number, .. }) => number == mark.number
-        else => false
-      }
+  some(booked_on) = mark.booked_on else return false
+  some(point) = replay.survey.points.get(mark.number) else return false
+  by_refused = any refused in replay.refused {
+    point.line < refused.line.number < booked_on and match refused.line.entry {
+      :control(Control { number, .. }) | :shot(Shot { number, .. }) => number == mark.number
+      else => false
     }
+  }
+
+  by_refused or any struck in replay.struck {
+    point.line < struck.line < booked_on and struck.number == mark.number
+  }
 }
 
 // Whether the setup at `index` stands or sights on a reused number, through any number of setups.

@@ -6,7 +6,7 @@ import ./book
 import ./coordinates
 import ./measures { PointNumber, Position }
 import ./moves
-import ./notices
+import ./notices { Notice }
 import ./replay { Replay }
 import ./report
 import ./tracing
@@ -214,6 +214,7 @@ fn Model.shoot(edit self, sight: Sight) {
   if @strikes.has(@lines.size + 1) {
     @lines.push("struck shot {sight_words(sight)}")
     @struck[@lines.size] = "struck: the shot to point {sight.number} from setup S{latest}"
+    if @origins.has(sight.number) { @last_reuses[sight.number] = @lines.size }
   } else {
     @lines.push("shot {sight_words(sight)}")
     @establish(sight.number, :seen(latest, sight), @stands[latest].values.aim is not none)
@@ -849,9 +850,12 @@ test "deleting the struck lines changes no coordinate" (seed: u64) {
     == coordinates.to_csv(replay_of(without).survey)
 }
 
-test "a struck shot adds one notice, which isn't a problem, and changes no other" (seed: u64) {
+fn is_doubt(notice: Notice) -> Bool { notice.text.starts_with("doubtful") }
+
+test "a struck shot adds one notice, which isn't a problem, and changes only doubts" (seed: u64) {
   lines = struck_book(seed)
-  var rest = notices.list(replay_of(lines)), blanked = copy lines
+  replay = replay_of(lines)
+  var rest = notices.list(replay), blanked = copy lines, as_reuses = copy lines
   for index, line in lines {
     if not line.starts_with("struck") { continue }
     blanked[index] = ""
@@ -859,7 +863,14 @@ test "a struck shot adds one notice, which isn't a problem, and changes no other
     expect not rest.remove(at).is_problem
   }
 
-  expect rest == notices.list(replay_of(blanked))
+  for struck in replay.struck {
+    is_taken = replay.survey.points.get(struck.number) is some(point) and point.line < struck.line
+    as_reuses[struck.line - 1] = if is_taken { "control {struck.number} 0 0 0" } else { "" }
+  }
+
+  expect rest.filter(is_doubt) == notices.list(replay_of(as_reuses)).filter(is_doubt)
+  expect rest.filter(notice => not is_doubt(notice))
+    == notices.list(replay_of(blanked)).filter(notice => not is_doubt(notice))
 }
 
 fn old_positions(book_lines: [Text]) -> Map<PointNumber, Position> {

@@ -142,9 +142,10 @@ test "a shot that's refused while its number is free doesn't reuse it" {
 }
 
 // One setup and its shot. Each u8 picks one of the marks that are in the ground by then.
-data Leg { station: u8, backsight: u8?, turn: u8, takes_number_of: u8? }
+data Leg { station: u8, backsight: u8?, turn: u8, takes_number_of: u8?, is_struck: Bool }
 
 // Marks 0 and 1 are control, and each leg shoots the next. `numbers` is what the crew calls them.
+// Only a shot that reuses a number is ever struck.
 fn replay_of(legs: [Leg], numbers: [Int]) -> Replay {
   var text = "control {numbers[0]} 0 0 0\ncontrol {numbers[1]} 70 20 1\n"
   for index, leg in legs {
@@ -152,6 +153,7 @@ fn replay_of(legs: [Leg], numbers: [Int]) -> Replay {
     aim = leg.backsight.map(mark => "backsight {marks[Int(mark) % marks.size]}")
     text += "setup S{index} on {marks[Int(leg.station) % marks.size]} height 1 target 1\n"
     text += "{aim else "azimuth 0-00-00"} 0-00-00\n"
+    if leg.is_struck and marks.has(numbers[index + 2]) { text += "struck " }
     text += "shot {numbers[index + 2]} {leg.turn}-00-00 89-00-00 {30 + index}\n"
   }
 
@@ -160,7 +162,9 @@ fn replay_of(legs: [Leg], numbers: [Int]) -> Replay {
 
 // This needs no rule for what's doubtful: the same day's work is booked again with no number
 // reused.
-test "a point that a reused number puts in the wrong place is named" (legs: [Leg; 8]) {
+test "a point that a reused number puts in the wrong place is named, struck or not" (
+  legs: [Leg; 8],
+) {
   own_numbers = List.filled_by(legs.size + 2, mark => mark)
   var numbers: List<Int> = [0, 1]
   for leg in legs {
