@@ -1,7 +1,7 @@
 # Notes
 
 ## Open questions
-- Should a setup be doubtful if its station or backsight had a struck shot on its number after that was taken? The ticket says that a struck shot is withdrawn, so it isn't. But if the crew did stand on the struck shot's mark, only `compare` shows it, and `points` exits 0.
+None.
 
 ## Rules that must always hold
 1. Correcting a setup recomputes exactly the points that depend on it, through any number of later setups.
@@ -10,7 +10,7 @@
 4. No point is computed from a leftover station, height or direction. It comes from its own setup, as that setup now stands.
 5. Every point that the old module put somewhere else is listed, with the distance and the cause, and no other point is.
 6. Where a book has no leftover, correction, reused number or struck shot, the coordinates are the old module's.
-7. No point that rests on a reused number, through however many setups, is printed without a notice that names it, unless a correction has settled it.
+7. No point that rests on a reused number, struck or not, through however many setups, is printed without a notice that names it, unless a correction has settled it.
 8. Every point whose own setup lacks a height that it needs is named in a notice.
 9. Checks and tolerances change no coordinate, move, cause or other notice.
 10. Every check gets exactly one notice, and the exit code is 0 only if all of them pass.
@@ -22,7 +22,7 @@
 ## Other rules
 - A point depends on its own setup, and on all that the setup's station and backsight depend on. That's so whichever value is corrected, so a recomputed point may not move.
 - A number belongs to the first control point or shot that's accepted for it, even while that shot is held. A refused shot leaves its number free.
-- A number is reused by any `control` or `shot` line that has it when it's already taken, whatever that line is refused for and however little it misses. A struck shot reuses no number, so it makes no setup doubtful, and it never causes a "missing" notice.
+- A number is reused by any `control`, `shot` or `struck shot` line that has it when it's already taken, whatever that line is refused for and however little it misses. A struck shot never causes a "missing" notice.
 - A setup is doubtful if its station or backsight was reused before the line that names it, or was shot from a doubtful setup. No reuse counts against a point that an accepted `correct` line gives, though it can still come from a doubtful setup. This is judged after all corrections, and changes no coordinate or cause.
 - A doubtful setup gets one notice, on its own line and with its own points, unless it's held or has none. That names the station if it's a reason, and else the backsight, with the last reuse that counts against it, or else "is doubtful".
 - A shot that lacks a height keeps its northing and easting, and has no elevation. Its setup gets a "missing" notice for each such height, which lists its own points that need it, held or not, after all corrections. A setup that only stands on a point with no elevation gets none.

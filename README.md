@@ -49,6 +49,8 @@ If the crew fluffed a shot, put `struck` before its line, and don't delete it. O
 
     line 5: struck: the shot to point 10 from setup A
 
+If its number was already taken, it's still a reuse, since striking it doesn't say which mark the crew meant afterward. A later setup that stands or sights on that number is [doubtful](#settling-a-doubtful-setup).
+
 The coordinates are the same as if the line were deleted, but `compare` still shows what the old module did with it. Here the shot wasn't taken again:
 
     point 10 "nail" is struck; the old module put it at north 1000.000, east 1048.000
@@ -76,7 +78,7 @@ A route follows stations only, so a wrong backsight point can fail a check and g
 
 The book can't say which mark the crew meant, so these points may be far from where they really are. Find out, and then do one of these:
 
-- If they meant the first mark, confirm it with `correct`: `correct B on 10` for a station, or `correct B backsight POINT CIRCLE` for a backsight. A notice names only one, so the other may come up next. The reusing line is still refused.
+- If they meant the first mark, confirm it with `correct`: `correct B on 10` for a station, or `correct B backsight POINT CIRCLE` for a backsight. A notice names only one, so the other may come up next. The reusing line is still refused, unless it's struck.
 - If they meant the new mark, give it its own number in the book, both on the line that reused the number and wherever a setup means it.
 
 Start with the setup whose point "was reused". That also settles those like C, which only rest on its points. Confirming their own stations doesn't, and nor does correcting a height.
@@ -113,7 +115,7 @@ Checks:
 Warnings, for which the point's setup gets a notice:
 
 - A shot is held exactly when it has no position, and is missing a height exactly when its own setup lacks one that it needs.
-- A point with a position is doubtful exactly when its setup rests on a reused number, through any number of stations and backsights. A reuse counts only if it came before the line that named that station or backsight, and never if a correction named it. A struck shot isn't a reuse, so it raises no doubt even if the crew stood on its mark.
+- A point with a position is doubtful exactly when its setup rests on a reused number, through any number of stations and backsights. A reuse counts only if it came before the line that named that station or backsight, and never if a correction named it. A struck shot is a reuse if its number was already taken, and not if it was free.
 - A point with a position is suspect exactly when its setup observed a leg of a failed check's route, or depends on one that did, through any number of stations and backsights.
 
 The comparison and the exit code:
@@ -127,9 +129,9 @@ The comparison and the exit code:
 Besides those gaps: reading the book, all of the C code, following the old module, the causes, the order of the notices, and the other rules for the exit code. Those include giving 1 for a held setup or a listed point, and 0 when all is well, even with a notice of a struck shot or a missing height.
 
 - Generated books are compared with a model that has its own trigonometry (src/model.tests), for coordinates, the CSV, refusals, recomputed points, which lines get a notice, which points are listed and their distances. Each point's causes, and the notices of struck shots, checks that aren't refused, doubtful and suspect setups and missing heights, have to be the model's, word for word, with none added or missing. With their checks and tolerances taken out, those books have to give the same coordinates, moves, causes and other notices.
-- Those books are also tried with some or all of their shots struck. The coordinates then have to be those of the book with those lines deleted, and the old module's positions those of the book with nothing struck. Each struck shot has to add one notice, and change no other.
+- Those books are also tried with some or all of their shots struck. The coordinates then have to be those of the book with those lines deleted, and the old module's positions those of the book with nothing struck. Each struck shot has to add one notice, and change no other apart from the doubts that any reuse raises.
 - That model follows the rules for causes in NOTES.md. So src/moves.tests also plants one mistake of each kind in a sound traverse, and expects it to be the only cause of every move, among decoys that move nothing and beside an unrelated job. With no mistake, the coordinates have to be the old module's exactly.
-- src/notices.tests books a day's work twice, once with no number reused, and expects each point that comes out elsewhere to be named in a notice.
+- src/notices.tests books a day's work twice, once with no number reused, and expects each point that comes out elsewhere to be named in a notice, whether or not the reuses are struck.
 - src/suspects.tests books one leg of a traverse too long. If the closing check fails, it expects each point that comes out elsewhere to be named in a notice. src/routes.tests compares routes with those found leg by leg.
 
 The C code's answers are checked on every call for their count, and their positions for finite numbers.

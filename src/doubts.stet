@@ -12,11 +12,15 @@ pub data Doubt { role: Role, number: PointNumber, reused_on: Int? }
 // A number, and a line that gave it when it was already taken.
 type Reuse = (PointNumber, Int)
 
+fn reuse_of(number: PointNumber, line: Int, survey: Survey) -> Reuse? {
+  established = try survey.points.get(number)
+  if established.line < line { (number, line) } else { none }
+}
+
 // This goes by the line and not by its refusal, since a shot with no direction can reuse one too.
 fn reuse_by(line: Line, survey: Survey) -> Reuse? {
   :control(Control { number, .. }) | :shot(Shot { number, .. }) = line.entry else return none
-  established = try survey.points.get(number)
-  if established.line < line.number { (number, line.number) } else { none }
+  reuse_of(number, line.number, survey)
 }
 
 // Returns the line of the last reuse that counts against the mark.
@@ -58,6 +62,21 @@ spec fn was_reused(mark: Mark, replay: Replay) -> Bool {
   }
 }
 
+// Struck shots count too, since striking a line doesn't say which mark was meant.
+fn reuses_in(replay: Replay) -> List<Reuse> {
+  claim result.is_sorted()
+  claim every mark: Mark {
+    was_reused(mark, replay)
+      == (mark.booked_on is some(named)
+        and any reuse in result { reuse.0 == mark.number and reuse.1 < named })
+  }
+
+  Replay { survey, refused, struck, .. } = replay
+  by_refused = refused.filter_map(record => reuse_by(record.line, survey))
+  by_struck = struck.filter_map(record => reuse_of(record.number, record.line, survey))
+  (by_refused + by_struck).sorted()
+}
+
 // Whether the setup at `index` stands or sights on a reused number, through any number of setups.
 pub spec fn rests_on_reuse(replay: Replay, index: Int) -> Bool {
   decreases max(index, 0)
@@ -79,7 +98,7 @@ pub fn by_setup(replay: Replay) -> List<Doubt?> {
   claim result.size == replay.survey.setups.size
   claim every index, doubt in result { (doubt is not none) == rests_on_reuse(replay, index) }
 
-  reuses = replay.refused.filter_map(refused => reuse_by(refused.line, replay.survey)).sorted()
+  reuses = reuses_in(replay)
   var doubts = List<Doubt?>()
   for setup in replay.survey.setups {
     var doubt = doubt_about(:station, setup.placement.station, reuses, doubts)

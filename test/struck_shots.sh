@@ -23,10 +23,14 @@ write_book 'bad good'
 test "$(grep -c ': struck: ' out)" = 100000
 test "$(tail -n 1 out)" = "Points that differ from the old module's: 0 of 100002"
 
-# Now the old module keeps every struck shot, but the coordinates don't.
+# Now the old module keeps every struck shot, but the coordinates don't. Every setup but the first
+# stands on a reused number.
 write_book 'good bad'
-"$PROGRAM" points book > out 2> err
+code=0
+"$PROGRAM" points book > out 2> err || code=$?
+test "$code" = 1
 test "$(grep -c ': struck: ' err)" = 100000
+test "$(grep -c ': doubtful: ' err)" = 99999
 grep -v '^struck' book > deleted
 "$PROGRAM" points deleted | cmp - out
 
