@@ -753,3 +753,65 @@ test "a corner that the old module overwrote with a struck shot goes back" with 
 
   expect_report(facing_north + shots, expected)
 }
+
+// Lines 5 to 15. Two target heights are left over in a traverse, and then D ties in from control.
+const two_leftovers = """
+  shot 9 45-00-00 90-00-00 20 target 2.3
+  shot 10 90-00-00 90-00-00 50
+  setup B on 10 height 1.5 target 1.5
+  backsight 1 0-00-00
+  shot 19 45-00-00 90-00-00 20 target 1.51
+  shot 11 90-00-00 90-00-00 30
+  setup C on 11 height 1.5 target 1.5
+  backsight 10 0-00-00
+  shot 20 90-00-00 90-00-00 30
+  setup D on 1 height 1.5 target 1.5
+  backsight 2 0-00-00
+
+  """
+
+test "a cause that's carried through an overwritten point leads to its line" with scenarios {
+  expected = """
+    line 16: refused: point 11 is already taken by line 10, which stands; this line puts it 0.002 away
+
+    point 10 moves 0.800 (north +0.000, east +0.000, up +0.800)
+      leftover target height: setup A used the one from line 5
+    point 11 moves 0.002 (north -0.001, east -0.002, up +0.000)
+      reused number: line 16 overwrote point 11
+    point 19 moves 0.800 (north +0.000, east +0.000, up +0.800)
+      leftover target height: setup A used the one from line 5, carried through point 10
+    point 20 moves 0.810 (north +0.000, east +0.000, up +0.810)
+      leftover target height: setup B used the one from line 9, carried through point 11 of line 10
+    overwritten: point 11 of line 10
+      leftover target height: setup B used the one from line 9
+      leftover target height: setup A used the one from line 5, carried through point 10
+
+    Points that differ from the old module's: 4 of 7
+
+    """
+
+  expect_report(facing_north + two_leftovers + "shot 11 59-02-10 90-00-00 58.312\n", expected)
+}
+
+test "one overwritten point can lead to another, though neither is listed" with scenarios {
+  ties = "shot 11 59-02-10.5 90-00-00 58.3095\nshot 10 90-00-00 90-00-00 50\n"
+  expected = """
+    line 16: refused: point 11 is already taken by line 10, which stands; this line puts it 0.000 away
+    line 17: refused: point 10 is already taken by line 6, which stands; this line puts it 0.000 away
+
+    point 19 moves 0.800 (north +0.000, east +0.000, up +0.800)
+      leftover target height: setup A used the one from line 5, carried through point 10 of line 6
+    point 20 moves 0.810 (north +0.000, east +0.000, up +0.810)
+      leftover target height: setup B used the one from line 9, carried through point 11 of line 10
+    overwritten: point 10 of line 6
+      leftover target height: setup A used the one from line 5
+    overwritten: point 11 of line 10
+      leftover target height: setup B used the one from line 9
+      leftover target height: setup A used the one from line 5, carried through point 10 of line 6
+
+    Points that differ from the old module's: 2 of 7
+
+    """
+
+  expect_report(facing_north + two_leftovers + ties, expected)
+}
