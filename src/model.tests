@@ -835,7 +835,7 @@ test "a crowded traverse with struck shots agrees with the model" (seed: u64) {
   }
 }
 
-fn struck_book(seed: u64) -> List<Text> {
+pub fn struck_book(seed: u64) -> List<Text> {
   var rng = random.new(seed)
   actions = crowded_book(edit rng)
   modelled(actions, any_strikes(edit rng, actions)).lines

@@ -1,0 +1,73 @@
+// Reads the causes from the printed report, as a surveyor would, and compares books that should
+// have the same ones. None of this needs a rule for tracing.
+import random
+import ./book
+import ./model { struck_book }
+import ./moves
+import ./replay { Replay }
+import ./report
+
+// Each entry's causes, by what a cause would call it: "point 11" or "point 11 of line 10".
+type Entries = Map<Text, List<Text>>
+
+fn entries_of(book_lines: [Text]) -> Entries {
+  lines = book.parse(book_lines.join("\n"))
+  survey = Replay.of(lines).survey
+  var entries = Entries(), name = ""
+  for line in report.format(survey, moves.compare(lines, survey), []).lines() {
+    if line.strip_prefix("  ") is some(cause) {
+      entries[name].push(cause)
+    } else if line.starts_with("point") or line.starts_with("overwritten") {
+      name = line.strip_prefix("overwritten: ") else line.words().list()[..2].join(" ")
+      expect not entries.has(name)
+      entries[name] = []
+    }
+  }
+
+  entries
+}
+
+fn fault_and_route(cause: Str) -> (Str, Str?) { cause.cut_text(", carried through ") }
+
+// The faults that a reader finds by following "carried through" back from an entry. If that leads
+// in a circle, this overflows the stack and fails the test.
+fn faults_behind(entries: Entries, name: Str) -> Set<Text> {
+  var faults = Set<Text>()
+  for cause in entries.get(name) else return faults {
+    (fault, route) = fault_and_route(cause)
+    faults.add(fault)
+    if route is some(earlier) { faults.add_all(faults_behind(entries, earlier)) }
+  }
+
+  faults
+}
+
+test "shooting points again later hides no cause of the others" (seed: u64, again: [Bool; 8]) {
+  var lines = struck_book(seed)
+  before = entries_of(lines)
+  var rng = random.new(seed), others = List<Text>()
+  for number, is_shot_again in again {
+    shot = "shot {number} 0-00-00 90-00-00 10"
+    forms: List<Text> = [shot, "struck {shot}", "control {number} 0 0 0"]
+    if is_shot_again { lines.push(forms[rng.below(3)]) } else { others.push("point {number}") }
+  }
+
+  after = entries_of(lines)
+  for name in others {
+    expect faults_behind(after, name) == faults_behind(before, name)
+  }
+}
+
+test "just the lines that a cause names have entries, and each has that cause" (seed: u64) {
+  entries = entries_of(struck_book(seed))
+  var named = Set<Text>()
+  for cause in entries.values().join([]) {
+    (fault, some(route)) = fault_and_route(cause) else continue
+    expect entries.get(route) is some(earlier)
+      and earlier.any(other => fault_and_route(other).0 == fault)
+
+    if route.contains(" of line ") { named.add(route) }
+  }
+
+  expect named == Set.of(entries.keys().filter(name => name.contains(" of line ")))
+}
