@@ -11,7 +11,15 @@ Here is part of [that report](examples/lot-14.report). A move is from the old po
     point 102 "NW corner" moves 0.800 (north +0.000, east +0.000, up +0.800)
       leftover target height: setup A used the one from line 8
 
-A cause that's "carried through" a point is only the nearest fault of its kind, and may not be the largest. Look that point up in the report, and keep following "carried through" back, to find earlier faults of the same kind.
+A cause that's "carried through" a point is only the nearest fault of its kind, and may not be the largest. Look that point up in the report, and keep following "carried through" back, to find earlier faults of the same kind. If the old module overwrote the point after a setup used it, the cause names the line that had stored it, and that line has an entry with the causes that the point had then:
+
+    point 20 moves 0.810 (north +0.000, east +0.000, up +0.810)
+      leftover target height: setup B used the one from line 9, carried through point 11 of line 10
+    overwritten: point 11 of line 10
+      leftover target height: setup B used the one from line 9
+      leftover target height: setup A used the one from line 5, carried through point 10
+
+These entries follow the listed points, in the order of their lines, and aren't counted. There's one for each line that a cause names in this way, and no others.
 
 Both commands also report each refusal, correction, check, struck shot, held, doubtful or suspect setup and missing height, which `points` does on standard error. The exit code is 0 if all is well, 1 if anything is refused, held or doubtful, a check fails or `compare` lists a point, 2 if the book or the command line can't be read, and 3 if the report, the CSV or a notice couldn't be written. A closed pipe gives 141, as usual. The notice of a missing height doesn't change the code, since some jobs need no elevations, and nor does that of a struck shot.
 

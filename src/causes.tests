@@ -71,3 +71,45 @@ test "just the lines that a cause names have entries, and each has that cause" (
 
   expect named == Set.of(entries.keys().filter(name => name.contains(" of line ")))
 }
+
+// The old module has point 8 too high and barely to one side, which a short backsight magnifies.
+test "an overwritten point keeps a cause that it passed on, however slight" {
+  slip = each("0.0001", "0.000000005")
+  entries = entries_of([
+    "control 1 0 0 0",
+    "control 9 0.001 {slip} 0",
+    "control 7 0.001 0 0",
+    "setup A on 9 height 2 target 1",
+    "azimuth 0-00-00 0-00-00",
+    "shot 8 0-00-00 0-00-00 1",
+    "correct A on 7 height 1",
+    "setup B on 1 height 1 target 1",
+    "backsight 8 0-00-00",
+    "shot 4 0-00-00 90-00-00 1000",
+    "control 8 0.001 0 1",
+  ])
+
+  station = "corrected station: setup A used the one first booked"
+  height = "corrected instrument height: setup A used the one first booked"
+  expect entries.keys() == ["point 4", "point 8 of line 6"]
+  expect entries["point 4"] == ["{station}, carried through point 8 of line 6"]
+  expect entries["point 8 of line 6"].sorted() == [height, station]
+}
+
+test "a slight fault that an overwritten point didn't pass on isn't among its causes" {
+  entries = entries_of([
+    "control 1 0 0 0",
+    "control 9 0 0.0001 0",
+    "setup A on 9 height 2 target 1",
+    "azimuth 0-00-00 0-00-00",
+    "shot 8 0-00-00 90-00-00 10",
+    "correct A on 1 height 1",
+    "setup B on 8 height 1 target 1",
+    "azimuth 0-00-00 0-00-00",
+    "shot 4 0-00-00 90-00-00 10",
+    "control 8 10 0 0",
+  ])
+
+  expect entries["point 8 of line 5"]
+    == ["corrected instrument height: setup A used the one first booked"]
+}

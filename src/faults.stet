@@ -15,8 +15,11 @@ pub type Fault =
   | reused(number: PointNumber, line: Int)
   | struck(number: PointNumber, line: Int)
 
+// A point as one line stored it in the old module. A later line may overwrite it.
+pub data Stored { number: PointNumber, line: Int }
+
 // `through` is the station or the backsight that passed the fault on, if it arose earlier.
-pub data Cause { fault: Fault, explains: Gap, through: PointNumber? = none }
+pub data Cause { fault: Fault, explains: Gap, through: Stored? = none }
 
 pub fn Cause.new(fault: Fault) -> Cause {
   explains = match fault {
@@ -57,6 +60,10 @@ fn Gap.within(self, other: Gap) -> Gap {
   Gap { in_plan: @in_plan and other.in_plan, in_elevation: @in_elevation and other.in_elevation }
 }
 
+pub fn Gap.along_with(self, other: Gap) -> Gap {
+  Gap { in_plan: @in_plan or other.in_plan, in_elevation: @in_elevation or other.in_elevation }
+}
+
 fn Gap.without(self, other: Gap) -> Gap {
   @within(Gap { in_plan: not other.in_plan, in_elevation: not other.in_elevation })
 }
@@ -86,8 +93,12 @@ fn first_of_each(causes: [Cause], is_match: fn(Fault, Fault) -> Bool) -> List<Ca
 
 // What a point passes on to the shots that rest on it. It's only the first of each kind, or else a
 // long traverse would repeat every earlier setup's faults at every point.
-pub fn passed_through(number: PointNumber, causes: [Cause]) -> List<Cause> {
-  first_of_each(causes, (a, b) => a.is_like(b)).map(cause => Cause { ..cause, through: number })
+pub fn passed_through(point: Stored, causes: [Cause]) -> List<Cause> {
+  first_of_each(causes, (a, b) => a.is_like(b)).map(cause => Cause { ..cause, through: point })
+}
+
+pub fn own_first(causes: [Cause]) -> List<Cause> {
+  causes.sorted_by(cause => cause.through is not none)
 }
 
 // A fault that comes through both the station and the backsight is kept for the first that it fits.

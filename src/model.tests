@@ -349,7 +349,7 @@ fn distance(from: Place, to: Place) -> F64 {
 // once for the plan and once for elevation, where the program carries both along together.
 type Respect = plan | elevation
 
-// In order of nearness.
+// In order of nearness. A station or a backsight is given by its write.
 type Route = own | station(Int) | backsight(Int)
 
 data Blame { kind: Text, detail: Text, route: Route = :own }
@@ -376,8 +376,8 @@ fn blame_for<T>(part: Str, used: Global<T>, setup: Int) -> Blame {
   Blame { kind: "leftover {part}", detail: "setup S{setup} used {origin}" }
 }
 
-fn Model.nearest(self, write: Int?, respect: Respect, route: Route) -> List<Blame> {
-  all = @explained[(write else panic("the old module used a point"), respect)]
+fn Model.nearest(self, write: Int, respect: Respect, route: Route) -> List<Blame> {
+  all = @explained[(write, respect)]
   all.group_by(blame => copy blame.kind).map((_, like) => Blame { ..like[0], route })
 }
 
@@ -387,7 +387,8 @@ fn Model.station_blames(self, setup: Int, memory: Memory, respect: Respect) -> L
   is_as_booked =
     stand.values.station == booked.values.station and stand.knows_station == booked.knows_station
   if memory.station.setup == setup and is_as_booked {
-    @nearest(memory.occupied, respect, :station(stand.values.station))
+    at = memory.occupied else panic("the old module used a point")
+    @nearest(at, respect, :station(at))
   } else {
     [blame_for("station", memory.station, setup)]
   }
@@ -411,7 +412,7 @@ fn Model.direction_blames(self, setup: Int, write: Write) -> List<Blame> {
   if zero.setup != setup or not is_same_backsight { return [own] }
   var blames: List<Blame> = if stand.values.aim == booked.values.aim { [] } else { [own] }
   if sighted is some(at) and is_off(@writes[at].place, @backsight(setup), :plan) {
-    blames += @nearest(at, :plan, :backsight(@writes[at].number))
+    blames += @nearest(at, :plan, :backsight(at))
   }
 
   blames
@@ -459,15 +460,25 @@ fn nearness(blame: Blame) -> Int {
   }
 }
 
-// As the report words them, with each fault once.
-fn Model.causes(self, write: Write) -> List<Text> {
-  now = @place(write.number)
-  moved = Respect.all.filter(respect => is_off(write.place, now, respect, by: 0.00025))
+fn Model.name_of(self, at: Int) -> Text {
+  Write { number, line, .. } = @writes[at]
+  if @last_writes[number] == at { "point {number}" } else { "point {number} of line {line}" }
+}
+
+// As the report words them, with each fault once. An overwritten point's are those that it had
+// then, and it may also have passed on those of a `slight` respect, where it's barely off.
+fn Model.causes(self, write: Write, slight: [Respect] = []) -> List<Text> {
+  is_established = @established_on.get(write.number) is some(line) and line <= write.line
+  now = if is_established { @place(write.number) } else { none }
+  moved = Respect.all.filter(respect => {
+    is_off(write.place, now, respect, by: if slight.has(respect) { rounding } else { 0.00025 })
+  })
+
   blames = moved.flat_map(respect => @blames(write, respect)).sorted_by(nearness)
   blames.group_by(blame => "{blame.kind}: {blame.detail}").map((fault, routes) => {
     match routes[0].route {
       :own => fault
-      :station(number) | :backsight(number) => "{fault}, carried through point {number}"
+      :station(at) | :backsight(at) => "{fault}, carried through {@name_of(at)}"
     }
   })
 }
@@ -688,7 +699,7 @@ fn check(actions: [Action], strikes: Set<Int> = Set()) {
     expect (listed is none) == agrees
     move = listed else continue
     expect not move.causes.is_empty()
-    causes = move.causes.map(cause => report.describe_cause(replay.survey, cause))
+    causes = move.causes.map(cause => report.describe_cause(replay.survey, comparison, cause))
     expect causes.sorted() == model.causes(model.writes[at]).sorted()
     expect move.causes.map(cause => cause.through is not none).is_sorted()
     match move.change {
@@ -702,6 +713,15 @@ fn check(actions: [Action], strikes: Set<Int> = Set()) {
         expect (move.change is :moved(_)) == (expected?.elevation is not none)
       }
     }
+  }
+
+  expect comparison.overwritten.keys().map(stored => stored.line).is_sorted()
+  for stored, causes in comparison.overwritten {
+    write = model.writes.first_where(write => write.line == stored.line) else panic("it's stored")
+    texts = causes.map(cause => report.describe_cause(replay.survey, comparison, cause))
+    choices: List<List<Respect>> = [[], [:plan], [:elevation], [:plan, :elevation]]
+    expect write.number == stored.number
+    expect choices.any(slight => texts.sorted() == model.causes(write, slight).sorted())
   }
 }
 
@@ -875,7 +895,7 @@ test "a struck shot adds one notice, which isn't a problem, and changes only dou
 
 fn old_positions(book_lines: [Text]) -> Map<PointNumber, Position> {
   lines = book.parse(book_lines.join("\n"))
-  points = tracing.old_points(lines, Replay.of(lines).survey, tolerance: rounding)
+  points = tracing.old_points(lines, Replay.of(lines).survey, tolerance: rounding).last
   Map.of_pairs(points.map((number, point) => (number, point.position)))
 }
 

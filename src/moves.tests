@@ -103,12 +103,13 @@ test "one mistake moves the points after it, and is the only cause of each" (
   for plant in Plant.all {
     lines = book.parse(traverse(legs, at, plant))
     reduced = Replay.of(lines).survey
-    moves = compare(lines, reduced).moves
+    comparison = compare(lines, reduced)
+    moves = comparison.moves
     expect moves.map(move => Int(move.number))
       == [3, 4, 5, 6, 7, 8].filter(number => number >= at + 3)
     for move in moves {
       expect move.causes.size == 1
-      text = report.describe_cause(reduced, move.causes[0])
+      text = report.describe_cause(reduced, comparison, move.causes[0])
       expect text.starts_with(plant.cause)
       expect text.contains(match plant {
         :reused_number => "overwrote point {at + 3}"
@@ -152,7 +153,7 @@ test "another job in the book changes no point's causes, however slight its own 
 test "a book with no mistake has the old module's coordinates, to the last bit" (legs: [Leg; 6]) {
   lines = book.parse(traverse(legs.map(leg => Leg { ..leg, decoy: none }), 0, none))
   reduced = Replay.of(lines).survey
-  old_points = tracing.old_points(lines, reduced, rounding)
+  old_points = tracing.old_points(lines, reduced, rounding).last
   expect old_points.size == 10
   for number, old_point in old_points { expect reduced.position(number) == old_point.position }
 }

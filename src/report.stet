@@ -1,6 +1,6 @@
 // Words the comparison for a surveyor.
 import printf
-import ./faults { Cause }
+import ./faults { Cause, Stored }
 import ./measures { Position, Shift, format_length, signed }
 import ./moves { Comparison, Move }
 import ./notices { Notice }
@@ -28,7 +28,13 @@ fn describe_move(move: Move) -> Text {
   "point {move.number}{label} {change}"
 }
 
-pub fn describe_cause(survey: Survey, cause: Cause) -> Text {
+// The number alone stands for the point as the old module last stored it.
+fn describe_stored(comparison: Comparison, stored: Stored) -> Text {
+  line = if comparison.overwritten.has(stored) { " of line {stored.line}" } else { "" }
+  "point {stored.number}{line}"
+}
+
+pub fn describe_cause(survey: Survey, comparison: Comparison, cause: Cause) -> Text {
   fault = match cause.fault {
     :leftover(part, setup, from) => {
       origin =
@@ -42,7 +48,8 @@ pub fn describe_cause(survey: Survey, cause: Cause) -> Text {
     :struck(number, line) => "struck shot: the old module stored line {line} as point {number}"
   }
 
-  if cause.through is some(number) { "{fault}, carried through point {number}" } else { fault }
+  stored = cause.through else return fault
+  "{fault}, carried through {describe_stored(comparison, stored)}"
 }
 
 pub fn format(survey: Survey, comparison: Comparison, notices: [Notice]) -> Text {
@@ -50,7 +57,12 @@ pub fn format(survey: Survey, comparison: Comparison, notices: [Notice]) -> Text
   if not notices.is_empty() { lines.push("") }
   for move in comparison.moves {
     lines.push(describe_move(move))
-    for cause in move.causes { lines.push("  {describe_cause(survey, cause)}") }
+    for cause in move.causes { lines.push("  {describe_cause(survey, comparison, cause)}") }
+  }
+
+  for stored, causes in comparison.overwritten {
+    lines.push("overwritten: {describe_stored(comparison, stored)}")
+    for cause in causes { lines.push("  {describe_cause(survey, comparison, cause)}") }
   }
 
   if not comparison.moves.is_empty() { lines.push("") }

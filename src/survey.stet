@@ -177,6 +177,11 @@ pub fn Survey.position(self, number: PointNumber) -> Position? {
   source_position(@points.get(number)?.source, @setups)
 }
 
+// Whether that line or an earlier one established the point.
+pub fn Survey.has_point_by(self, number: PointNumber, line: Int) -> Bool {
+  @points.get(number) is some(point) and point.line <= line
+}
+
 pub fn Survey.position_of(self, mark: Mark) -> Position? { source_position(mark.source, @setups) }
 
 // Every point that was established is still there, from the same line and in the same place.

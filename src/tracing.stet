@@ -1,7 +1,7 @@
 // Follows the old module through a book, and works out why each of its points isn't the survey's.
 // Each of its globals is compared with the survey's setup as that stands after all corrections.
 import ./book { Direction, Line, SetupStart, Shot }
-import ./faults { Cause, Gap, Part }
+import ./faults { Cause, Gap, Part, Stored }
 import ./measures { PointNumber, Position, Shift }
 import ./old_module { OldModule, Step }
 import ./survey { Mark, Setup, Survey }
@@ -10,14 +10,23 @@ import ./trigonometry { Frame }
 // As in legacy/cogo.c, a shorter backsight gives no direction.
 const shortest_sight = 0.0005
 
-// A point as the old module last stored it, perhaps from a struck shot. The nearest causes come
-// first.
-pub data OldPoint { position: Position, description: Text, is_struck: Bool, causes: List<Cause> }
+// A point as the old module stored it, perhaps from a struck shot. The nearest causes come first.
+pub data OldPoint {
+  stored: Stored,
+  position: Position,
+  description: Text,
+  is_struck: Bool,
+  causes: List<Cause>,
+}
+
+// The points that the old module has at the end of the book, and those that it had before.
+pub data OldPoints { last: Map<PointNumber, OldPoint>, overwritten: Map<Stored, OldPoint> }
 
 type Trace {
   // Lengths or degrees that are within this of each other count as the same.
   tolerance: F64,
   points: Map<PointNumber, OldPoint> = Map(),
+  overwritten: Map<Stored, OldPoint> = Map(),
   // The line that last set each of the old module's globals.
   set_on: Map<Part, Int> = Map(),
   // The latest setup, and why the old module's station and direction aren't that setup's.
@@ -37,7 +46,7 @@ fn Trace.inherited(self, survey: Survey, mark: Mark, uses_elevation: Bool) -> Li
   point = @points.get(mark.number) else panic("the old module used this point")
   gap = Gap.between(point.position, survey.position_of(mark), @tolerance)
   used = Gap { ..gap, in_elevation: gap.in_elevation and uses_elevation }
-  faults.passed_through(mark.number, used.filter(point.causes))
+  faults.passed_through(point.stored, used.filter(point.causes))
 }
 
 // Whether the mark is still the point that `line` named. A correction can keep the number, but tie
@@ -114,7 +123,7 @@ fn angle_between(a: F64, b: F64) -> F64 { (a - b - 360.0 * ((a - b) / 360.0).rou
 
 // A direction that comes to the right one moves nothing, though it's still why a shot was refused.
 fn Trace.turn_causes(self, survey: Survey, line: Line, shot: Shot, step: Step) -> List<Cause> {
-  is_established = survey.points.get(shot.number) is some(point) and point.line <= line.number
+  is_established = survey.has_point_by(shot.number, line.number)
   is_lost_to_refusal = not is_established and line.entry is not :struck(_)
   is_right = @zero_azimuth is some(right) and angle_between(right, step.zero_azimuth) < @tolerance
   if is_right and not is_lost_to_refusal { [] } else { @direction_causes }
@@ -125,48 +134,42 @@ fn Trace.shot_causes(self, survey: Survey, line: Line, shot: Shot, step: Step) -
     + @turn_causes(survey, line, shot, step)
     + @height_causes(survey.setups[@setup], shot, step)
 
-  faults.without_repeats(causes.sorted_by(cause => cause.through is not none))
+  faults.without_repeats(faults.own_first(causes))
 }
 
 // `locate` gives where the survey would have put this line's point. A reused number or a struck
 // shot accounts only for how that misses the established point, and the line's own causes account
 // for the rest.
-fn Trace.store(
-  edit self,
-  survey: Survey,
-  line: Int,
-  number: PointNumber,
-  take point: OldPoint,
-  locate: fn() -> Position?,
-) {
-  var stored = point
-  cause = Cause(if stored.is_struck { :struck(number, line) } else { :reused(number, line) })
+fn Trace.store(edit self, survey: Survey, take entered: OldPoint, locate: fn() -> Position?) {
+  var point = entered
+  Stored { number, line } = point.stored
+  cause = Cause(if point.is_struck { :struck(number, line) } else { :reused(number, line) })
   if survey.points.get(number) is some(established) and established.line < line {
     miss = Gap.between(locate(), survey.position(number), @tolerance)
-    stored.causes = miss.filter([cause]) + stored.causes
-  } else if stored.is_struck {
+    point.causes = miss.filter([cause]) + point.causes
+  } else if point.is_struck {
     // There's no point to miss yet. One that comes later is no use to a setup that named this one.
-    stored.causes.insert(0, cause)
+    point.causes.insert(0, cause)
   }
 
-  @points[number] = stored
+  if @points.put(number, point) is some(earlier) { @overwritten[earlier.stored] = earlier }
 }
 
-// Returns every point that the old module has at the end of the book.
-pub fn old_points(lines: [Line], survey: Survey, tolerance: F64) -> Map<PointNumber, OldPoint> {
+pub fn old_points(lines: [Line], survey: Survey, tolerance: F64) -> OldPoints {
   var trace = Trace { tolerance }, setups_begun = 0
   for index, step in OldModule.replay(lines.map(line => line.entry)) {
     line = lines[index].number
     match lines[index].entry {
       :control(control) => {
         point = OldPoint {
+          stored: Stored { number: control.number, line },
           position: control.position,
           description: control.description,
           is_struck: false,
           causes: [],
         }
 
-        trace.store(survey, line, control.number, point, () => control.position)
+        trace.store(survey, point, () => control.position)
       }
       :setup(start) => {
         trace.setup = setups_begun
@@ -179,13 +182,14 @@ pub fn old_points(lines: [Line], survey: Survey, tolerance: F64) -> Map<PointNum
         position = step.stored else panic("the old module stores every shot")
         causes = trace.shot_causes(survey, lines[index], shot, step)
         is_struck = lines[index].entry is :struck(_)
-        point = OldPoint { position, description: shot.description, is_struck, causes }
+        stored = Stored { number: shot.number, line }
+        point = OldPoint { stored, position, description: shot.description, is_struck, causes }
         shots = survey.setups[trace.setup].shots
-        trace.store(survey, line, shot.number, point, () => shots.locate(shot.observation))
+        trace.store(survey, point, () => shots.locate(shot.observation))
       }
       :check(_) | :correction(_) => {}
     }
   }
 
-  trace.points
+  OldPoints { last: trace.points, overwritten: trace.overwritten }
 }

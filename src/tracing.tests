@@ -7,8 +7,9 @@ import ./report
 fn causes_in(text: Str) -> List<Text> {
   lines = book.parse(text)
   reduced = Replay.of(lines).survey
-  moves.compare(lines, reduced).moves.flat_map(move => {
-    move.causes.map(cause => "{move.number} {report.describe_cause(reduced, cause)}")
+  comparison = moves.compare(lines, reduced)
+  comparison.moves.flat_map(move => {
+    move.causes.map(cause => "{move.number} {report.describe_cause(reduced, comparison, cause)}")
   })
 }
 
@@ -255,7 +256,7 @@ test "a setup that named a struck shot is held for it, even if it's later taken 
   naming_4 = [setup_line("B", station), sight(backsight), shoot(5)]
   again: List<Text> = [setup_line("C", 1), sight(2), shoot(4)]
   expect causes_after([strike(4)][..] + naming_4 + again)
-    == ["5 struck shot: the old module stored line 6 as point 4, carried through point 4"]
+    == ["5 struck shot: the old module stored line 6 as point 4, carried through point 4 of line 6"]
 }
 
 test "a struck shot hides an earlier one, but not a reused number" {
