@@ -815,3 +815,59 @@ test "one overwritten point can lead to another, though neither is listed" with 
 
   expect_report(facing_north + two_leftovers + ties, expected)
 }
+
+test "a leftover station that's the right one isn't a cause" with scenarios {
+  text = """
+    shot 9 45-00-00 90-00-00 20 target 2.3
+    shot 10 90-00-00 90-00-00 50
+    setup B on 10 height 1.5 target 1.5
+    backsight 1 0-00-00
+    setup C on 100 height 1.5 target 1.5
+    backsight 1 0-00-00
+    shot 20 90-00-00 90-00-00 30
+    correct C on 10
+
+    """
+
+  expected = """
+    line 12: corrected: setup C, which recomputes point 20
+
+    point 10 moves 0.800 (north +0.000, east +0.000, up +0.800)
+      leftover target height: setup A used the one from line 5
+    point 20 moves 0.800 (north +0.000, east +0.000, up +0.800)
+      leftover target height: setup A used the one from line 5, carried through point 10
+
+    Points that differ from the old module's: 2 of 5
+
+    """
+
+  expect_report(facing_north + text, expected)
+}
+
+test "a leftover direction that the right backsight would give isn't a cause" with scenarios {
+  text = """
+    shot 2 10-00-00 90-00-00 100
+    setup B on 1 height 1.5 target 1.5
+    backsight 2 0-00-00
+    setup C on 1 height 1.5 target 1.5
+    backsight 22 0-00-00
+    shot 20 90-00-00 90-00-00 30
+    correct C backsight 2 0-00-00
+
+    """
+
+  expected = """
+    line 5: refused: point 2 is already taken by line 2, which stands; this line puts it 17.431 away
+    line 11: corrected: setup C, which recomputes point 20
+
+    point 2 moves 17.431 (north +1.519, east -17.365, up +0.000)
+      reused number: line 5 overwrote point 2
+    point 20 moves 5.229 (north +5.209, east +0.456, up +0.000)
+      reused number: line 5 overwrote point 2, carried through point 2
+
+    Points that differ from the old module's: 2 of 3
+
+    """
+
+  expect_report(facing_north + text, expected)
+}

@@ -268,3 +268,10 @@ test "a struck shot hides an earlier one, but not a reused number" {
     "6 reused number: line 6 overwrote point 3, carried through point 5",
   ]
 }
+
+test "a leftover target height that's the setup's own doesn't hide its correction" {
+  expect causes_after([shoot(4) + " target 2", shoot(5), "correct A target 3"]) == [
+    "3 corrected target height: setup A used the one first booked",
+    "5 corrected target height: setup A used the one first booked",
+  ]
+}
