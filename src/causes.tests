@@ -113,3 +113,68 @@ test "a slight fault that an overwritten point didn't pass on isn't among its ca
   expect entries["point 8 of line 5"]
     == ["corrected instrument height: setup A used the one first booked"]
 }
+
+// Each of these leaves the old module with the very value that the right booking gives it.
+type Slip = station | backsight | no_direction_line | target_again
+
+// Books a setup twice in a row, the first time with no shots. The second has the slip, if there is
+// one, and is then corrected to its own values.
+fn booked_twice(setup: Str, direction: Str, slip: Slip?) -> List<Text> {
+  words = setup.words().list()
+  (name, station, heights) = (words[1], words[3], words[4..].join(" "))
+  var typed_station = station, typed_direction = direction, own_target = ""
+  match slip {
+    some(:station) => typed_station = "99"
+    some(:backsight) => typed_direction = "backsight 99 0-00-00"
+    some(:no_direction_line) => typed_direction = ""
+    some(:target_again) => if setup.cut_text(" target ").1 is some(height) {
+      own_target = " target {height}"
+    }
+    none => {}
+  }
+
+  [
+    "setup Before on {station} {heights}",
+    direction,
+    "setup {name} on {typed_station} {heights}",
+    typed_direction,
+    "correct {name} on {station} {direction}",
+    "struck shot 50 0-00-00 90-00-00 1{own_target}",
+  ]
+}
+
+// A leftover's line is left out, since that can be either of the two bookings.
+fn causes_apart_from_50(book_lines: [Text]) -> List<Text> {
+  var causes = List<Text>()
+  for name, entry in entries_of(book_lines) {
+    if name == "point 50" { continue }
+    for cause in entry {
+      (fault, route) = fault_and_route(cause)
+      causes.push("{name}: {fault.cut_text(" from line ").0}, through {route else "nothing"}")
+    }
+  }
+
+  causes
+}
+
+test "a leftover that changed nothing changes no cause" (seed: u64) {
+  set_time_limit(120s)
+  lines = struck_book(seed)
+  for at, setup in lines[..lines.size - 1] {
+    direction = lines[at + 1].trim()
+    if not setup.starts_with("setup") or direction.cut(' ').0 is not "backsight" | "azimuth" {
+      continue
+    }
+
+    (before, after) = (lines[..at], lines[at + 2..])
+    right = before + booked_twice(setup, direction, none) + after
+
+    // A correction can't name a point that isn't known.
+    refused = Replay.of(book.parse(right.join("\n"))).refused
+    if refused.any(record => record.line.number == at + 5) { continue }
+    expected = causes_apart_from_50(right)
+    for slip in Slip.all {
+      expect causes_apart_from_50(before + booked_twice(setup, direction, slip) + after) == expected
+    }
+  }
+}
