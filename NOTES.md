@@ -19,6 +19,7 @@ None.
 13. Striking a shot changes none of the old module's positions.
 14. Every struck shot gets exactly one notice on its own line.
 15. Shooting a point again later never hides the causes that it passed on.
+16. A leftover that changed nothing is never named in place of the line that moved the point.
 
 ## Other rules
 - A point depends on its own setup, and on all that the setup's station and backsight depend on. That's so whichever value is corrected, so a recomputed point may not move.
@@ -47,6 +48,8 @@ None.
 - A point passes on only its nearest fault of each kind. So a point's causes are its own setup's, and then the nearest of each kind that came through its station and through its backsight. Each is the old module's fault at the shot that it stored last, and is named once. The plan and the elevation are traced apart, so a station that's only higher isn't blamed for a turn.
 - A point is overwritten by any later `control`, `shot` or `struck shot` line with its number, even one that agrees with it. Its "overwritten" entry has the causes that it would be listed with if no such line had come. If a printed cause came through it on the plan or in elevation, it has its causes in that respect too, however little it was off.
 - A station, direction or height that comes to the right one isn't a cause, and nor are instrument and target heights that are out by the same amount. Faults that cancel at a point aren't passed on. Positions and directions within 0.00000001 (of a unit or a degree) count as the same, except for a move that would then have no cause. A direction is still blamed if its setup is held, or if its shot is refused for want of one and the number was free. A struck shot is never refused, so a leftover direction that happens to be right isn't among its causes.
+- A leftover isn't a cause if the old module would have had the same value from the right booking, which is the setup's after all corrections. The point then has that booking's causes. That goes for a mistyped station or backsight, and for a direction that's late or left out, unless the shot is refused for it. A leftover station that's only higher or lower than the right booking's is blamed in elevation alone.
+- A shot's own target height isn't a leftover if it's the one on its setup's line. If that's corrected, the correction is the cause.
 - A line that can't be understood stops the run with no report, since later shots could end up on the wrong setup. So do a repeated setup name, a correction of a setup that hasn't begun, a second direction in one setup, a shot (struck or not), a check or a direction before any setup, `struck` before anything but a shot, a check before any tolerance, and a negative number in a tolerance.
 - A book is UTF-8, with LF or CR LF line ends. Clauses come in the order that README.md shows.
 - A length is under a billion, so that a double still holds its thousandths, and a slope distance is above zero. A tolerance's `ppm` is written like a length, so it may have a fraction. A zenith angle above 180 degrees is a face-right reading.

@@ -117,9 +117,11 @@ test "a slight fault that an overwritten point didn't pass on isn't among its ca
 // Each of these leaves the old module with the very value that the right booking gives it.
 type Slip = station | backsight | no_direction_line | target_again
 
-// Books a setup twice in a row, the first time with no shots. The second has the slip, if there is
-// one, and is then corrected to its own values.
-fn booked_twice(setup: Str, direction: Str, slip: Slip?) -> List<Text> {
+// Books the setup at `at` twice in a row, the first time with no shots. The second has the slip, if
+// there is one. It's corrected to its own values, and again at the end, so those are the right
+// ones.
+fn booked_twice(lines: [Text], at: Int, slip: Slip?) -> List<Text> {
+  (setup, direction) = (lines[at], lines[at + 1].trim())
   words = setup.words().list()
   (name, station, heights) = (words[1], words[3], words[4..].join(" "))
   var typed_station = station, typed_direction = direction, own_target = ""
@@ -133,14 +135,17 @@ fn booked_twice(setup: Str, direction: Str, slip: Slip?) -> List<Text> {
     none => {}
   }
 
-  [
+  correction = "correct {name} on {station} {direction}"
+  twice: List<Text> = [
     "setup Before on {station} {heights}",
     direction,
     "setup {name} on {typed_station} {heights}",
     typed_direction,
-    "correct {name} on {station} {direction}",
+    correction,
     "struck shot 50 0-00-00 90-00-00 1{own_target}",
   ]
+
+  lines[..at] + twice + lines[at + 2..] + [correction]
 }
 
 // A leftover's line is left out, since that can be either of the two bookings.
@@ -161,20 +166,16 @@ test "a leftover that changed nothing changes no cause" (seed: u64) {
   set_time_limit(120s)
   lines = struck_book(seed)
   for at, setup in lines[..lines.size - 1] {
-    direction = lines[at + 1].trim()
-    if not setup.starts_with("setup") or direction.cut(' ').0 is not "backsight" | "azimuth" {
-      continue
-    }
-
-    (before, after) = (lines[..at], lines[at + 2..])
-    right = before + booked_twice(setup, direction, none) + after
+    has_direction = lines[at + 1].words().first() is some("backsight" | "azimuth")
+    if not setup.starts_with("setup") or not has_direction { continue }
+    right = booked_twice(lines, at, none)
 
     // A correction can't name a point that isn't known.
     refused = Replay.of(book.parse(right.join("\n"))).refused
     if refused.any(record => record.line.number == at + 5) { continue }
     expected = causes_apart_from_50(right)
     for slip in Slip.all {
-      expect causes_apart_from_50(before + booked_twice(setup, direction, slip) + after) == expected
+      expect causes_apart_from_50(booked_twice(lines, at, slip)) == expected
     }
   }
 }

@@ -40,7 +40,8 @@ data Stand { values: Values, knows_station: Bool, knows_backsight: Bool }
 // One of the old module's globals, and the line and the setup that gave it, if any did.
 data Global<T> { value: T, line: Int? = none, setup: Int? = none }
 
-// `occupied` and `sighted` are the writes that gave the station and the backsight.
+// `occupied` and `sighted` are the writes that gave the station and the backsight. `aimed_on` is
+// the line of the setup's direction, even if that was no use, or until then the setup's own.
 data Memory {
   station: Global<Place> = Global { value: Place { north: 0.0, east: 0.0, elevation: 0.0 } },
   zero: Global<F64> = Global { value: 0.0 },
@@ -48,6 +49,7 @@ data Memory {
   target: Global<Int> = Global { value: 0 },
   occupied: Int? = none,
   sighted: Int? = none,
+  aimed_on: Int = 0,
 }
 
 // One time that the old module stored a point, and what it remembered then.
@@ -231,6 +233,7 @@ fn Model.set_up(edit self, values: Values, early: Sight?) {
   heights = clause("height", values.height) + clause("target", values.target)
   @lines.push("setup S{@stands.size} on {values.station}{heights}")
   @setup_lines.push(@lines.size)
+  @memory.aimed_on = @lines.size
   @station_reuses.push(@last_reuses.get(values.station))
   @backsight_reuses.push(none)
   knows_station = @knows(values.station)
@@ -252,6 +255,7 @@ fn Model.set_up(edit self, values: Values, early: Sight?) {
 
   aim = values.aim else return
   @lines.push(aim_words(aim))
+  @memory.aimed_on = @lines.size
   @backsight_reuses[@stands.size - 1] = @last_reuses.get(backsight_of(aim) else -1)
   @stands[@stands.size - 1] = Stand {
     values,
@@ -365,12 +369,13 @@ fn is_off(was: Place, now: Place?, respect: Respect, by: F64 = rounding) -> Bool
   }
 }
 
+fn blame_correction(part: Str, setup: Int) -> Blame {
+  Blame { kind: "corrected {part}", detail: "setup S{setup} used the one first booked" }
+}
+
 // Why a global was wrong, if it didn't come from another point.
 fn blame_for<T>(part: Str, used: Global<T>, setup: Int) -> Blame {
-  if used.setup == setup {
-    return Blame { kind: "corrected {part}", detail: "setup S{setup} used the one first booked" }
-  }
-
+  if used.setup == setup { return blame_correction(part, setup) }
   origin =
     used.line.map(line => "the one from line {line}") else "the zero that the module starts with"
   Blame { kind: "leftover {part}", detail: "setup S{setup} used {origin}" }
@@ -381,9 +386,29 @@ fn Model.nearest(self, write: Int, respect: Respect, route: Route) -> List<Blame
   all.group_by(blame => copy blame.kind).map((_, like) => Blame { ..like[0], route })
 }
 
+// The write that the old module would have used, had this line named the number.
+fn Model.write_before(self, number: Int?, line: Int) -> Int? {
+  @writes.find_last_where(write => write.number == number and write.line < line)
+}
+
+fn Model.is_entered_after(self, number: Int?, line: Int) -> Bool {
+  number is some(named) and @established_on.get(named) is some(entered) and entered > line
+}
+
 fn Model.station_blames(self, setup: Int, memory: Memory, respect: Respect) -> List<Blame> {
   if not is_off(memory.station.value, @station(setup), respect) { return [] }
   (stand, booked) = (@stands[setup], @booked[setup])
+  (number, line) = (stand.values.station, @setup_lines[setup])
+  if memory.station.setup != setup
+      and @write_before(number, line) is some(right)
+      and [:plan, respect].all(way => not is_off(memory.station.value, @writes[right].place, way)) {
+    if stand.knows_station and @is_entered_after(number, line) {
+      return [blame_correction("station", setup)]
+    }
+
+    return @nearest(right, respect, :station(right))
+  }
+
   is_as_booked =
     stand.values.station == booked.values.station and stand.knows_station == booked.knows_station
   if memory.station.setup == setup and is_as_booked {
@@ -397,25 +422,46 @@ fn Model.station_blames(self, setup: Int, memory: Memory, respect: Respect) -> L
 fn Model.is_turned(self, setup: Int, used: F64) -> Bool {
   (some(station), some(aim)) = (@station(setup), @stands[setup].values.aim) else return true
   right = zero_of(station, aim, @backsight(setup)) else return true
-  (right.cos() - used.cos()).hypot(right.sin() - used.sin()) > rounding.to_radians()
+  not is_parallel(right, used)
+}
+
+fn is_parallel(a: F64, b: F64) -> Bool {
+  (a.cos() - b.cos()).hypot(a.sin() - b.sin()) <= rounding.to_radians()
+}
+
+fn Model.backsight_blames(self, setup: Int, sighted: Int?) -> List<Blame> {
+  at = sighted else return []
+  if not is_off(@writes[at].place, @backsight(setup), :plan) { return [] }
+  @nearest(at, :plan, :backsight(at))
+}
+
+// The old module has an earlier setup's direction, which the right booking may give too.
+fn Model.leftover_direction_blames(self, setup: Int, memory: Memory) -> List<Blame> {
+  own = blame_for("direction", memory.zero, setup)
+  aim = @stands[setup].values.aim else return [own]
+  sighted = @write_before(backsight_of(aim), memory.aimed_on)
+  has_line = memory.aimed_on != @setup_lines[setup]
+  is_late = @stands[setup].knows_backsight and @is_entered_after(backsight_of(aim), memory.aimed_on)
+  right = zero_of(memory.station.value, aim, sighted.map(at => @writes[at].place)) else return [own]
+  if not is_parallel(right, memory.zero.value) { return [own] }
+  if not is_late { return @backsight_blames(setup, sighted) }
+  [if has_line { blame_correction("direction", setup) } else { own }]
 }
 
 fn Model.direction_blames(self, setup: Int, write: Write) -> List<Blame> {
   Memory { zero, sighted, .. } = write.memory
   is_established = @established_on.get(write.number) is some(line) and line <= write.line
-  if (is_established or @struck.has(write.line)) and not @is_turned(setup, zero.value) { return [] }
   own = blame_for("direction", zero, setup)
+  if not is_established and not @struck.has(write.line) { return [own] }
+  if not @is_turned(setup, zero.value) { return [] }
+  if zero.setup != setup { return @leftover_direction_blames(setup, write.memory) }
   (stand, booked) = (@stands[setup], @booked[setup])
   is_same_backsight = backsight_of(stand.values.aim) == backsight_of(booked.values.aim)
     and stand.knows_backsight == booked.knows_backsight
 
-  if zero.setup != setup or not is_same_backsight { return [own] }
-  var blames: List<Blame> = if stand.values.aim == booked.values.aim { [] } else { [own] }
-  if sighted is some(at) and is_off(@writes[at].place, @backsight(setup), :plan) {
-    blames += @nearest(at, :plan, :backsight(at))
-  }
-
-  blames
+  if not is_same_backsight { return [own] }
+  blames: List<Blame> = if stand.values.aim == booked.values.aim { [] } else { [own] }
+  blames + @backsight_blames(setup, sighted)
 }
 
 // What a setup's two heights add to an elevation.
@@ -441,11 +487,18 @@ fn Model.blames(self, write: Write, respect: Respect) -> List<Blame> {
   if respect is :plan {
     blames += @direction_blames(setup, write)
   } else if rise_of(values.height, target) != memory.height.value - memory.target.value {
-    for (part, used, right) in [
-      ("instrument height", memory.height, values.height),
-      ("target height", memory.target, target),
+    for (part, used, booked, right) in [
+      ("instrument height", memory.height, @booked[setup].values.height, values.height),
+      ("target height", memory.target, @booked[setup].values.target, target),
     ] {
-      if right != used.value { blames.push(blame_for(part, used, setup)) }
+      if right == used.value { continue }
+      blames.push(
+        if booked == used.value {
+          blame_correction(part, setup)
+        } else {
+          blame_for(part, used, setup)
+        }
+      )
     }
   }
 

@@ -2,10 +2,10 @@
 // Each of its globals is compared with the survey's setup as that stands after all corrections.
 import ./book { Direction, Line, SetupStart, Shot }
 import ./faults { Cause, Gap, Part, Stored }
-import ./measures { PointNumber, Position, Shift }
+import ./measures { Length, PointNumber, Position, Shift }
 import ./old_module { OldModule, Step }
 import ./survey { Mark, Setup, Survey }
-import ./trigonometry { Frame }
+import ./trigonometry { Aim, Frame }
 
 // As in legacy/cogo.c, a shorter backsight gives no direction.
 const shortest_sight = 0.0005
@@ -35,6 +35,9 @@ type Trace {
   direction_causes: List<Cause> = [],
   // Where that setup's circle really reads zero, if that's known.
   zero_azimuth: F64? = none,
+  // The heights on its own line.
+  booked_height: Length? = none,
+  booked_target: Length? = none,
 }
 
 fn Trace.leftover(self, part: Part) -> Cause { Cause(:leftover(part, @setup, @set_on.get(part))) }
@@ -49,10 +52,14 @@ fn Trace.inherited(self, survey: Survey, mark: Mark, uses_elevation: Bool) -> Li
   faults.passed_through(point.stored, used.filter(point.causes))
 }
 
-// Whether the mark is still the point that `line` named. A correction can keep the number, but tie
-// it to a control point that was entered afterward.
+// A correction can tie a mark to a control point that was only entered after `line`.
+fn is_entered_after(survey: Survey, mark: Mark, line: Int) -> Bool {
+  mark.source is not none and not survey.has_point_by(mark.number, line)
+}
+
+// Whether the mark is still the point that `line` named.
 fn is_as_booked(survey: Survey, mark: Mark, booked: PointNumber, line: Int) -> Bool {
-  mark.number == booked and (mark.source is none or survey.points[booked].line < line)
+  mark.number == booked and not is_entered_after(survey, mark, line)
 }
 
 // Where the circle reads zero. No coordinates come from this, so it isn't worth a call to the C
@@ -69,38 +76,93 @@ fn zero_azimuth_of(known: Frame?) -> F64? {
   }
 }
 
-fn Trace.begin_setup(edit self, survey: Survey, line: Int, start: SetupStart, step: Step) {
-  station = survey.setups[@setup].placement.station
-  gap = Gap.between(step.station, survey.position_of(station), @tolerance)
-  @station_causes = if step.was_ignored {
-    gap.filter([@leftover(:station)])
-  } else if not is_as_booked(survey, station, start.station, line) {
-    gap.filter([@corrected(:station)])
-  } else {
-    @inherited(survey, station, uses_elevation: true)
+// Where the old module's circle would read zero, if it could use this direction.
+fn Trace.zero_azimuth_from(self, station: Position, direction: Direction) -> F64? {
+  aim: Aim = match direction.sighted {
+    :backsight(number) => :toward(try @points.get(number)?.position)
+    :azimuth(azimuth) => :along(azimuth)
   }
 
-  @direction_causes = [@leftover(:direction)]
-  @zero_azimuth = zero_azimuth_of(survey.setups[@setup].shots.frame)
+  zero_azimuth_of(Frame { station, aim, circle: direction.circle, height: none, target: none })
+}
+
+// Why the old module's station isn't the setup's, if `line` puts it on the `booked` point.
+fn Trace.occupied_causes(self, survey: Survey, line: Int, booked: PointNumber) -> List<Cause> {
+  station = survey.setups[@setup].placement.station
+  if is_as_booked(survey, station, booked, line) {
+    return @inherited(survey, station, uses_elevation: true)
+  }
+
+  gap = Gap.between(@points[booked].position, survey.position_of(station), @tolerance)
+  gap.filter([@corrected(:station)])
+}
+
+// The same, if it `kept` its last station. Where the right booking would have put it on that very
+// mark, the leftover can only be to blame for being higher or lower.
+fn Trace.kept_station_causes(self, survey: Survey, line: Int, kept: Position) -> List<Cause> {
+  station = survey.setups[@setup].placement.station
+  own = Gap.between(kept, survey.position_of(station), @tolerance).filter([@leftover(:station)])
+  right = @points.get(station.number) else return own
+  changed = Gap.between(kept, right.position, @tolerance)
+  if changed.in_plan { return own }
+  unchanged = Gap { in_plan: true, in_elevation: not changed.in_elevation }
+  changed.filter(own) + unchanged.filter(@occupied_causes(survey, line, station.number))
+}
+
+// Why the old module's direction isn't the setup's, if `line` gives it the `booked` one.
+fn Trace.sighted_causes(self, survey: Survey, line: Int, booked: Direction) -> List<Cause> {
+  placement = survey.setups[@setup].placement
+  own: List<Cause> = if placement.direction() == booked { [] } else { [@corrected(:direction)] }
+  (some(mark), :backsight(number)) = (placement.backsight(), booked.sighted) else return own
+  if not is_as_booked(survey, mark, number, line) { return [@corrected(:direction)] }
+  own + @inherited(survey, mark, uses_elevation: false)
+}
+
+// The same, if it kept its last direction. That isn't to blame if the right booking gives it too.
+fn Trace.kept_direction_causes(self, survey: Survey, line: Int, step: Step) -> List<Cause> {
+  if survey.setups[@setup].placement.direction() is some(right)
+      and @is_same_zero(@zero_azimuth_from(step.station, right), step) {
+    return @sighted_causes(survey, line, right)
+  }
+
+  [@leftover(:direction)]
+}
+
+fn Trace.begin_setup(edit self, survey: Survey, line: Int, start: SetupStart, step: Step) {
+  Setup { placement, shots, .. } = survey.setups[@setup]
+  @station_causes = if step.was_ignored {
+    @kept_station_causes(survey, line, step.station)
+  } else {
+    @occupied_causes(survey, line, start.station)
+  }
+
+  // These hold until the setup's direction line, if it has one.
+  awaits_backsight = placement.backsight() is some(mark) and is_entered_after(survey, mark, line)
+  @direction_causes = if awaits_backsight {
+    [@leftover(:direction)]
+  } else {
+    @kept_direction_causes(survey, line, step)
+  }
+
+  @zero_azimuth = zero_azimuth_of(shots.frame)
+  @booked_height = start.height
+  @booked_target = start.target
   if not step.was_ignored { @set_on[:station] = line }
   if start.height is not none { @set_on[:height] = line }
   if start.target is not none { @set_on[:target] = line }
 }
 
-fn Trace.orient(edit self, survey: Survey, line: Int, booked: Direction) {
-  placement = survey.setups[@setup].placement
-  @set_on[:direction] = line
-  @direction_causes = if placement.direction() == booked { [] } else { [@corrected(:direction)] }
-  (some(mark), :backsight(number)) = (placement.backsight(), booked.sighted) else return
-  if is_as_booked(survey, mark, number, line) {
-    @direction_causes.append(@inherited(survey, mark, uses_elevation: false))
+fn Trace.orient(edit self, survey: Survey, line: Int, booked: Direction, step: Step) {
+  if step.was_ignored {
+    @direction_causes = @kept_direction_causes(survey, line, step)
   } else {
-    @direction_causes = [@corrected(:direction)]
+    @direction_causes = @sighted_causes(survey, line, booked)
+    @set_on[:direction] = line
   }
 }
 
-fn Trace.wrong_height(self, setup: Setup, part: Part) -> Cause {
-  if @set_on.get(part) == setup.line { @corrected(part) } else { @leftover(part) }
+fn Trace.wrong_height(self, part: Part, is_first_booked: Bool) -> Cause {
+  if is_first_booked { @corrected(part) } else { @leftover(part) }
 }
 
 // An elevation takes only the difference of the two heights, so they can be wrong and move nothing.
@@ -113,20 +175,31 @@ fn Trace.height_causes(self, setup: Setup, shot: Shot, step: Step) -> List<Cause
   }
 
   var causes = List<Cause>()
-  if height != step.height { causes.push(@wrong_height(setup, :height)) }
-  if target != step.target { causes.push(@wrong_height(setup, :target)) }
+  if height != step.height {
+    causes.push(@wrong_height(:height, step.height == @booked_height))
+  }
+
+  if target != step.target {
+    causes.push(@wrong_height(:target, step.target == @booked_target))
+  }
+
   causes
 }
 
 // In degrees, the short way round.
 fn angle_between(a: F64, b: F64) -> F64 { (a - b - 360.0 * ((a - b) / 360.0).round()).abs() }
 
+// Whether that's where the old module's circle reads zero.
+fn Trace.is_same_zero(self, azimuth: F64?, step: Step) -> Bool {
+  some(zero) = azimuth else return false
+  zero == step.zero_azimuth or angle_between(zero, step.zero_azimuth) < @tolerance
+}
+
 // A direction that comes to the right one moves nothing, though it's still why a shot was refused.
 fn Trace.turn_causes(self, survey: Survey, line: Line, shot: Shot, step: Step) -> List<Cause> {
-  is_established = survey.has_point_by(shot.number, line.number)
-  is_lost_to_refusal = not is_established and line.entry is not :struck(_)
-  is_right = @zero_azimuth is some(right) and angle_between(right, step.zero_azimuth) < @tolerance
-  if is_right and not is_lost_to_refusal { [] } else { @direction_causes }
+  is_refused = not survey.has_point_by(shot.number, line.number) and line.entry is not :struck(_)
+  if is_refused { return [@leftover(:direction)] }
+  if @is_same_zero(@zero_azimuth, step) { [] } else { @direction_causes }
 }
 
 fn Trace.shot_causes(self, survey: Survey, line: Line, shot: Shot, step: Step) -> List<Cause> {
@@ -176,7 +249,7 @@ pub fn old_points(lines: [Line], survey: Survey, tolerance: F64) -> OldPoints {
         setups_begun += 1
         trace.begin_setup(survey, line, start, step)
       }
-      :direction(booked) => if not step.was_ignored { trace.orient(survey, line, booked) }
+      :direction(booked) => trace.orient(survey, line, booked, step)
       :shot(shot) | :struck(shot) => {
         if shot.observation.target is not none { trace.set_on[:target] = line }
         position = step.stored else panic("the old module stores every shot")

@@ -275,3 +275,29 @@ test "a leftover target height that's the setup's own doesn't hide its correctio
     "5 corrected target height: setup A used the one first booked",
   ]
 }
+
+// Point 3 is turned, and may be shot again after the old module was left on it.
+fn causes_left_on_3(again: Str) -> List<Text> {
+  on_3: List<Text> = [setup_line("B", 3), again]
+  on_99 = [setup_line("C", 99), "azimuth 0-00-00 0-00-00", shoot(4)]
+  corrections: List<Text> = ["correct A backsight 2 1-00-00", "correct C on 3"]
+  causes_after(on_3 + on_99 + corrections).filter(cause => cause.starts_with("4"))
+}
+
+test "a leftover station is still blamed if the point has been overwritten elsewhere" {
+  expect causes_left_on_3("control 3 0 0 49.5")
+    == ["4 leftover station: setup C used the one from line 6"]
+}
+
+test "a leftover station that's only lower than the right booking's isn't blamed on the plan" {
+  expect causes_left_on_3("control 3 1000 1100 60")
+    == ["4 reused number: line 7 overwrote point 3, carried through point 3"]
+}
+
+test "a leftover that changed nothing isn't blamed for a move that's magnified from rounding" {
+  marks: List<Text> = ["control 8 1000.001 1000.001 50", "control 8 1000.001 1000.001000005 50"]
+  twice = [setup_line("B", 1), sight(8), setup_line("C", 99), sight(99)]
+  shot: List<Text> = ["shot 4 0-00-00 90-00-00 1000", "correct C on 1 {sight(8)}"]
+  expect causes_after(marks + twice + shot)
+    == ["4 reused number: line 7 overwrote point 8, carried through point 8"]
+}
