@@ -871,3 +871,43 @@ test "a leftover direction that the right backsight would give isn't a cause" wi
 
   expect_report(facing_north + text, expected)
 }
+
+test "the line that put a backsight on the station is named" with scenarios {
+  text = """
+    shot 2 90-00-00 90-00-00 50 "nail"
+    shot 10 90-00-00 90-00-00 50 "nail"
+    setup B on 10 height 1.5 target 1.5
+    backsight 2 0-00-00
+    shot 20 90-00-00 90-00-00 30
+
+    """
+
+  (word, notice, cause) = each(
+    (
+      "struck ",
+      "struck: the shot to point 2 from setup A",
+      "struck shot: the old module stored line 5 as point 2",
+    ),
+    (
+      "",
+      "refused: point 2 is already taken by line 2, which stands; this line puts it 111.803 away",
+      "reused number: line 5 overwrote point 2",
+    ),
+  )
+
+  expected = """
+    line 5: {notice}
+    line 7: doubtful: setup B places point 20, but its backsight, point 2, was reused on line 5
+
+    point 2 moves 111.803 (north +100.000, east -50.000, up +0.000)
+      {cause}
+    point 20 moves 13.785 (north +13.416, east -3.167, up +0.000)
+      leftover direction: setup B used the one from line 4
+      {cause}, carried through point 2
+
+    Points that differ from the old module's: 2 of 4
+
+    """
+
+  expect_report(facing_north + word + text, expected)
+}
