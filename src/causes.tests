@@ -179,3 +179,43 @@ test "a leftover that changed nothing changes no cause" (seed: u64) {
     }
   }
 }
+
+type Leg = Int where 1 <= it <= 4
+type Overwrite = control | shot | struck_shot
+
+// From one leg of a straight traverse, a line overwrites any earlier point with any of the
+// traverse's, perhaps higher. So the next setup's backsight can land on its station.
+test "the one line that's wrong in a book is a cause of every move" (
+  leg: Leg,
+  form: Overwrite,
+  is_higher: Bool,
+) {
+  for number in 0..=leg + 1 {
+    for onto in 0..=5 {
+      var lines: List<Text> = ["control 0 0 0 0", "control 1 10 0 0"], wrong_line = 0
+      for at in 1..=5 {
+        lines += [
+          "setup S{at} on {at} height 2 target 2",
+          "backsight {at - 1} {at}-00-00",
+          "shot {at + 1} {at + 180}-00-00 90-00-00 10",
+        ]
+
+        if at != leg { continue }
+        (circle, steps) = if onto < at { (at, at - onto) } else { (at + 180, onto - at) }
+        sight = if steps == 0 { "0-00-00 1" } else { "90-00-00 {steps * 10}" }
+        shot = "shot {number} {circle}-00-00 {sight}{if is_higher { " target 1" } else { "" }}"
+        lines.push(match form {
+          :control => "control {number} {onto * 10} 0 {if is_higher { 1 } else { 0 }}"
+          :shot => shot
+          :struck_shot => "struck {shot}"
+        })
+
+        wrong_line = lines.size
+      }
+
+      for _, causes in entries_of(lines) {
+        expect causes.any(cause => "{cause.cut(',').0} ".contains("line {wrong_line} "))
+      }
+    }
+  }
+}
