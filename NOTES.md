@@ -40,7 +40,7 @@ None.
 - A backsight to an unknown point is still a reference direction, so its shots are held, and correcting the backsight places them. A shot with no direction before it in its setup is refused for good.
 - A setup may be corrected onto any control point, or a point from an earlier setup. A later point is refused, even if it doesn't depend on that setup.
 - The old module's replay skips `correct`, `tolerance` and `check` lines whole, so a check's own target height is never left over.
-- A backsight within 0.0005 of the station, on the plan, gives no direction, so its shots are held.
+- A backsight within 0.0005 of the station, on the plan, gives no direction, so its shots are held. If it's on the station in the old module, the leftover direction is a cause, and so are the backsight's own causes.
 - A point is listed if it moves by 0.0005 or more, or has no position or no elevation. A move of exactly 0.0005 can round either way. A distance is in three dimensions if both ends have an elevation, and otherwise on the plan.
 - The miss of a reused number is measured after all of the book's corrections. The reuse is a cause on the plan or in elevation only if it misses there, or if that can't be measured.
 - A struck shot on a taken number is a cause by that same rule, in the reuse's place and as a kind of its own. If the number was free at that line, there's no point to miss, so it's a cause both on the plan and in elevation, even if the shot is taken again later. Either way, the line's other causes follow it.

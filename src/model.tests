@@ -442,7 +442,9 @@ fn Model.leftover_direction_blames(self, setup: Int, memory: Memory) -> List<Bla
   sighted = @write_before(backsight_of(aim), memory.aimed_on)
   has_line = memory.aimed_on != @setup_lines[setup]
   is_late = @stands[setup].knows_backsight and @is_entered_after(backsight_of(aim), memory.aimed_on)
-  right = zero_of(memory.station.value, aim, sighted.map(at => @writes[at].place)) else return [own]
+  some(right) = zero_of(memory.station.value, aim, sighted.map(at => @writes[at].place))
+    else return [own][..] + @backsight_blames(setup, if is_late { none } else { sighted })
+
   if not is_parallel(right, memory.zero.value) { return [own] }
   if not is_late { return @backsight_blames(setup, sighted) }
   [if has_line { blame_correction("direction", setup) } else { own }]

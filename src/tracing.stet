@@ -119,13 +119,16 @@ fn Trace.sighted_causes(self, survey: Survey, line: Int, booked: Direction) -> L
 }
 
 // The same, if it kept its last direction. That isn't to blame if the right booking gives it too.
+// If the right booking gives none, whatever moved the backsight onto the station shares the blame.
 fn Trace.kept_direction_causes(self, survey: Survey, line: Int, step: Step) -> List<Cause> {
-  if survey.setups[@setup].placement.direction() is some(right)
-      and @is_same_zero(@zero_azimuth_from(step.station, right), step) {
-    return @sighted_causes(survey, line, right)
-  }
-
-  [@leftover(:direction)]
+  own: List<Cause> = [@leftover(:direction)]
+  placement = survey.setups[@setup].placement
+  right = placement.direction() else return own
+  zero = @zero_azimuth_from(step.station, right)
+  if @is_same_zero(zero, step) { return @sighted_causes(survey, line, right) }
+  (none, some(mark)) = (zero, placement.backsight()) else return own
+  if not @points.has(mark.number) or is_entered_after(survey, mark, line) { return own }
+  own + @inherited(survey, mark, uses_elevation: false)
 }
 
 fn Trace.begin_setup(edit self, survey: Survey, line: Int, start: SetupStart, step: Step) {
