@@ -911,3 +911,33 @@ test "the line that put a backsight on the station is named" with scenarios {
 
   expect_report(facing_north + word + text, expected)
 }
+
+test "a shot that didn't turn the backsight isn't blamed at a large northing" with scenarios {
+  text = """
+    control 1 9000000 500000 100
+    setup A on 1 height 1.5 target 1.5
+    azimuth 0-00-00 0-00-00
+    shot 10 35-00-00 90-00-00 5
+    struck shot 10 35-00-00 90-00-00 6
+    setup B on 1 height 1.5 target 1.5
+    backsight 10 0-00-00
+    shot 20 90-00-00 90-00-00 30
+    struck shot 20 90-00-00 90-00-00 31
+
+    """
+
+  rest = """
+    line 6: doubtful: setup B places point 20, but its backsight, point 10, was reused on line 5
+    line 9: struck: the shot to point 20 from setup B
+
+    point 10 moves 1.000 (north -0.819, east -0.574, up +0.000)
+      struck shot: the old module stored line 5 as point 10
+    point 20 moves 1.000 (north +0.574, east -0.819, up +0.000)
+      struck shot: the old module stored line 9 as point 20
+
+    Points that differ from the old module's: 2 of 3
+
+    """
+
+  expect_report(text, struck_notice + rest)
+}
