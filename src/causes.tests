@@ -219,3 +219,68 @@ test "the one line that's wrong in a book is a cause of every move" (
     }
   }
 }
+
+// A national grid, and the largest coordinates that a book can have.
+const far_origins = [(9_000_000, 500_000), (-999_990_000, 999_990_000)]
+
+// These books' control points are on whole numbers.
+fn moved_to(lines: [Text], origin: (Int, Int)) -> List<Text> {
+  lines.map(line => {
+    ["control", number, north, east, elevation] = line.words().list() else return line
+    (some(x), some(y)) = (north.to_int(), east.to_int()) else panic("they're whole")
+    "control {number} {origin.0 + x} {origin.1 + y} {elevation}"
+  })
+}
+
+test "a book has the same causes wherever its grid begins" (seed: u64) {
+  lines = struck_book(seed)
+  for origin in far_origins {
+    expect entries_of(moved_to(lines, origin)) == entries_of(lines)
+  }
+}
+
+type Bearing = Int where 0 <= it < 180
+type Tenths = Int where 5 <= it <= 200
+
+// Line 5 slides point 10 along its line from point 1. Only rounding parts that direction from the
+// first, or from its azimuth, and point 11 from its second shot.
+test "rounding is never a cause, but a second of arc is" (bearing: Bearing, sight: Tenths) {
+  length = F64(sight) / 10.0
+  struck = "struck shot: the old module stored line 14 as point 20"
+  turned = "corrected direction: setup C used the one first booked"
+  endings: List<(Text, Text, List<Text>)> = [
+    ("backsight 10 0-00-00", "", [struck]),
+    ("backsight 99 0-00-00", "correct C backsight 10 0-00-00", [struck]),
+    ("backsight 10 0-00-00", "correct C azimuth {bearing}-00-00 0-00-00", [struck]),
+    ("azimuth {bearing}-00-00 0-00-00", "correct C backsight 10 0-00-00", [struck]),
+    ("azimuth 0-00-00 0-00-00", "correct C azimuth 0-00-01 0-00-00", [struck, turned]),
+  ]
+
+  for (direction, correction, expected) in endings {
+    lines: List<Text> = [
+      "control 1 0 0 100",
+      "setup A on 1 height 1.5 target 1.5",
+      "azimuth 0-00-00 0-00-00",
+      "shot 10 {bearing}-00-00 90-00-00 {length}",
+      "struck shot 10 {bearing}-00-00 90-00-00 {length + 1.0}",
+      "shot 11 {bearing}-00-00 90-00-00 30",
+      "shot 12 {bearing}-00-00 90-00-00 13",
+      "setup B on 12 height 1.5 target 1.5",
+      "azimuth {bearing}-00-00 0-00-00",
+      "shot 11 0-00-00 90-00-00 17",
+      "setup C on 1 height 1.5 target 1.5",
+      direction,
+      "shot 20 90-00-00 90-00-00 30",
+      "struck shot 20 90-00-00 90-00-00 31",
+      correction,
+      "setup D on 11 height 1.5 target 1.5",
+      "azimuth 0-00-00 0-00-00",
+      "struck shot 21 0-00-00 90-00-00 30",
+    ]
+
+    for origin in far_origins {
+      entries = entries_of(moved_to(lines, origin))
+      expect entries["point 20"] == expected and entries == entries_of(lines)
+    }
+  }
+}
