@@ -21,6 +21,8 @@ A cause that's "carried through" a point is only the nearest fault of its kind, 
 
 These entries follow the listed points, in the order of their lines, and aren't counted. There's one for each line that a cause names in this way, and no others.
 
+A difference that's only rounding isn't a cause. The limit is 0.00000001 of a unit or a degree, plus another 0.00000001 of a unit for each million in the northing or the easting, whichever is larger. So it's 0.0000001 at northing 9000000. A direction is allowed the angle that this extra length makes at its backsight. A listed point always has a cause: if a very short backsight magnifies a smaller difference into a move that has no other, every difference counts for that point.
+
 Both commands also report each refusal, correction, check, struck shot, held, doubtful or suspect setup and missing height, which `points` does on standard error. The exit code is 0 if all is well, 1 if anything is refused, held or doubtful, a check fails or `compare` lists a point, 2 if the book or the command line can't be read, and 3 if the report, the CSV or a notice couldn't be written. A closed pipe gives 141, as usual. The notice of a missing height doesn't change the code, since some jobs need no elevations, and nor does that of a struck shot.
 
 ## The field book

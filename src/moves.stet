@@ -8,7 +8,8 @@ import ./tracing { OldPoint, OldPoints }
 // A shorter move would print as 0.000.
 const smallest_move = 0.0005
 
-// Two ways of working out one length or angle can differ by this much, with neither at fault.
+// Two ways of working out one length or angle near the origin can differ by this much, with neither
+// at fault.
 const rounding = 1e-8
 
 // A shift is from the old module's position to the survey's.

@@ -22,19 +22,25 @@ pub data OldPoint {
 // The points that the old module has at the end of the book, and those that it had before.
 pub data OldPoints { last: Map<PointNumber, OldPoint>, overwritten: Map<Stored, OldPoint> }
 
+// The azimuth at which a circle reads zero, and how far rounded coordinates could have turned it.
+data Zero { azimuth: F64, slack: F64 }
+
 type Trace {
-  // Lengths or degrees that are within this of each other count as the same.
+  // Lengths or degrees that are within this of each other count as the same. Large coordinates add
+  // their `blur` to it.
   tolerance: F64,
   points: Map<PointNumber, OldPoint> = Map(),
   overwritten: Map<Stored, OldPoint> = Map(),
   // The line that last set each of the old module's globals.
   set_on: Map<Part, Int> = Map(),
+  // The slack in the old module's direction.
+  old_slack: F64 = 0.0,
   // The latest setup, and why the old module's station and direction aren't that setup's.
   setup: Size = 0,
   station_causes: List<Cause> = [],
   direction_causes: List<Cause> = [],
   // Where that setup's circle really reads zero, if that's known.
-  zero_azimuth: F64? = none,
+  zero: Zero? = none,
   // The heights on its own line.
   booked_height: Length? = none,
   booked_target: Length? = none,
@@ -44,10 +50,19 @@ fn Trace.leftover(self, part: Part) -> Cause { Cause(:leftover(part, @setup, @se
 
 fn Trace.corrected(self, part: Part) -> Cause { Cause(:corrected(part, @setup)) }
 
+// A double holds a large coordinate less finely, so each million adds the tolerance again.
+fn Trace.blur(self, position: Position) -> F64 {
+  @tolerance * max(position.north.abs(), position.east.abs()) / 1e6
+}
+
+fn Trace.gap(self, was: Position, now: Position?) -> Gap {
+  Gap.between(was, now, @tolerance + @blur(was))
+}
+
 // The causes that a station or a backsight passes on. A backsight's elevation is never used.
 fn Trace.inherited(self, survey: Survey, mark: Mark, uses_elevation: Bool) -> List<Cause> {
   point = @points.get(mark.number) else panic("the old module used this point")
-  gap = Gap.between(point.position, survey.position_of(mark), @tolerance)
+  gap = @gap(point.position, survey.position_of(mark))
   used = Gap { ..gap, in_elevation: gap.in_elevation and uses_elevation }
   faults.passed_through(point.stored, used.filter(point.causes))
 }
@@ -64,26 +79,30 @@ fn is_as_booked(survey: Survey, mark: Mark, booked: PointNumber, line: Int) -> B
 
 // Where the circle reads zero. No coordinates come from this, so it isn't worth a call to the C
 // code.
-fn zero_azimuth_of(known: Frame?) -> F64? {
+fn Trace.zero_of(self, known: Frame?) -> Zero? {
   frame = try known
   match frame.aim {
-    :along(azimuth) => azimuth - frame.circle
+    :along(azimuth) => Zero { azimuth: azimuth - frame.circle, slack: 0.0 }
     :toward(backsight) => {
       sight = Shift.between(frame.station, backsight)
-      if sight.north.hypot(sight.east) < shortest_sight { return none }
-      sight.east.atan2(sight.north).to_degrees() - frame.circle
+      length = sight.plan_distance()
+      if length < shortest_sight { return none }
+      Zero {
+        azimuth: sight.east.atan2(sight.north).to_degrees() - frame.circle,
+        slack: (@blur(frame.station) / length).to_degrees(),
+      }
     }
   }
 }
 
 // Where the old module's circle would read zero, if it could use this direction.
-fn Trace.zero_azimuth_from(self, station: Position, direction: Direction) -> F64? {
+fn Trace.zero_from(self, station: Position, direction: Direction) -> Zero? {
   aim: Aim = match direction.sighted {
     :backsight(number) => :toward(try @points.get(number)?.position)
     :azimuth(azimuth) => :along(azimuth)
   }
 
-  zero_azimuth_of(Frame { station, aim, circle: direction.circle, height: none, target: none })
+  @zero_of(Frame { station, aim, circle: direction.circle, height: none, target: none })
 }
 
 // Why the old module's station isn't the setup's, if `line` puts it on the `booked` point.
@@ -93,7 +112,7 @@ fn Trace.occupied_causes(self, survey: Survey, line: Int, booked: PointNumber) -
     return @inherited(survey, station, uses_elevation: true)
   }
 
-  gap = Gap.between(@points[booked].position, survey.position_of(station), @tolerance)
+  gap = @gap(@points[booked].position, survey.position_of(station))
   gap.filter([@corrected(:station)])
 }
 
@@ -101,9 +120,9 @@ fn Trace.occupied_causes(self, survey: Survey, line: Int, booked: PointNumber) -
 // mark, the leftover can only be to blame for being higher or lower.
 fn Trace.kept_station_causes(self, survey: Survey, line: Int, kept: Position) -> List<Cause> {
   station = survey.setups[@setup].placement.station
-  own = Gap.between(kept, survey.position_of(station), @tolerance).filter([@leftover(:station)])
+  own = @gap(kept, survey.position_of(station)).filter([@leftover(:station)])
   right = @points.get(station.number) else return own
-  changed = Gap.between(kept, right.position, @tolerance)
+  changed = @gap(kept, right.position)
   if changed.in_plan { return own }
   unchanged = Gap { in_plan: true, in_elevation: not changed.in_elevation }
   changed.filter(own) + unchanged.filter(@occupied_causes(survey, line, station.number))
@@ -124,7 +143,7 @@ fn Trace.kept_direction_causes(self, survey: Survey, line: Int, step: Step) -> L
   own: List<Cause> = [@leftover(:direction)]
   placement = survey.setups[@setup].placement
   right = placement.direction() else return own
-  zero = @zero_azimuth_from(step.station, right)
+  zero = @zero_from(step.station, right)
   if @is_same_zero(zero, step) { return @sighted_causes(survey, line, right) }
   (none, some(mark)) = (zero, placement.backsight()) else return own
   if not @points.has(mark.number) or is_entered_after(survey, mark, line) { return own }
@@ -147,7 +166,7 @@ fn Trace.begin_setup(edit self, survey: Survey, line: Int, start: SetupStart, st
     @kept_direction_causes(survey, line, step)
   }
 
-  @zero_azimuth = zero_azimuth_of(shots.frame)
+  @zero = @zero_of(shots.frame)
   @booked_height = start.height
   @booked_target = start.target
   if not step.was_ignored { @set_on[:station] = line }
@@ -161,6 +180,9 @@ fn Trace.orient(edit self, survey: Survey, line: Int, booked: Direction, step: S
   } else {
     @direction_causes = @sighted_causes(survey, line, booked)
     @set_on[:direction] = line
+
+    // The C code may accept a sight of just the shortest length that rounds the other way here.
+    @old_slack = @zero_from(step.station, booked)?.slack else 0.0
   }
 }
 
@@ -193,16 +215,17 @@ fn Trace.height_causes(self, setup: Setup, shot: Shot, step: Step) -> List<Cause
 fn angle_between(a: F64, b: F64) -> F64 { (a - b - 360.0 * ((a - b) / 360.0).round()).abs() }
 
 // Whether that's where the old module's circle reads zero.
-fn Trace.is_same_zero(self, azimuth: F64?, step: Step) -> Bool {
-  some(zero) = azimuth else return false
-  zero == step.zero_azimuth or angle_between(zero, step.zero_azimuth) < @tolerance
+fn Trace.is_same_zero(self, zero: Zero?, step: Step) -> Bool {
+  some(Zero { azimuth, slack }) = zero else return false
+  azimuth == step.zero_azimuth
+    or angle_between(azimuth, step.zero_azimuth) < @tolerance + slack + @old_slack
 }
 
 // A direction that comes to the right one moves nothing, though it's still why a shot was refused.
 fn Trace.turn_causes(self, survey: Survey, line: Line, shot: Shot, step: Step) -> List<Cause> {
   is_refused = not survey.has_point_by(shot.number, line.number) and line.entry is not :struck(_)
   if is_refused { return [@leftover(:direction)] }
-  if @is_same_zero(@zero_azimuth, step) { [] } else { @direction_causes }
+  if @is_same_zero(@zero, step) { [] } else { @direction_causes }
 }
 
 fn Trace.shot_causes(self, survey: Survey, line: Line, shot: Shot, step: Step) -> List<Cause> {
@@ -221,7 +244,7 @@ fn Trace.store(edit self, survey: Survey, take entered: OldPoint, locate: fn() -
   Stored { number, line } = point.stored
   cause = Cause(if point.is_struck { :struck(number, line) } else { :reused(number, line) })
   if survey.points.get(number) is some(established) and established.line < line {
-    miss = Gap.between(locate(), survey.position(number), @tolerance)
+    miss = Gap.between(locate(), survey.position(number), @tolerance + @blur(point.position))
     point.causes = miss.filter([cause]) + point.causes
   } else if point.is_struck {
     // There's no point to miss yet. One that comes later is no use to a setup that named this one.
