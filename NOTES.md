@@ -1,7 +1,7 @@
 # Notes
 
 ## Open questions
-None.
+- Should a cause be traceable through a point that's too near its place to be listed? A backsight that's out by 0.0004 can move a far point by more. The cause is named at that point, but the backsight has no entry unless it was overwritten, since the ticket leaves the listed points as they are.
 
 ## Rules that must always hold
 1. Correcting a setup recomputes exactly the points that depend on it, through any number of later setups.
@@ -47,7 +47,7 @@ None.
 - A number with no point "is struck" if the old module's last shot to it was struck, and otherwise "is refused". It has that shot's description, and is listed and counted like any other point.
 - A point passes on only its nearest fault of each kind. So a point's causes are its own setup's, and then the nearest of each kind that came through its station and through its backsight. Each is the old module's fault at the shot that it stored last, and is named once. The plan and the elevation are traced apart, so a station that's only higher isn't blamed for a turn.
 - A point is overwritten by any later `control`, `shot` or `struck shot` line with its number, even one that agrees with it. Its "overwritten" entry has the causes that it would be listed with if no such line had come. If a printed cause came through it on the plan or in elevation, it has its causes in that respect too, however little it was off.
-- A station, direction or height that comes to the right one isn't a cause, and nor are instrument and target heights that are out by the same amount. Faults that cancel at a point aren't passed on. A direction is still blamed if its setup is held, or if its shot is refused for want of one and the number was free. A struck shot is never refused, so a leftover direction that happens to be right isn't among its causes.
+- A station, direction or height that comes to the right one isn't a cause, and nor are instrument and target heights that are out by the same amount. Faults that cancel at a point aren't passed on. A direction is still blamed if its setup is held, unless the next rule clears it, or if its shot is refused for want of one and the number was free. A struck shot is never refused, so a leftover direction that happens to be right isn't among its causes.
 - A leftover isn't a cause if the old module would have had the same value from the right booking, which is the setup's after all corrections. The point then has that booking's causes. That goes for a mistyped station or backsight, and for a direction that's late or left out, unless the shot is refused for it. A leftover station that's only higher or lower than the right booking's is blamed in elevation alone.
 - A shot's own target height isn't a leftover if it's the one on its setup's line. If that's corrected, the correction is the cause.
 - A line that can't be understood stops the run with no report, since later shots could end up on the wrong setup. So do a repeated setup name, a correction of a setup that hasn't begun, a second direction in one setup, a shot (struck or not), a check or a direction before any setup, `struck` before anything but a shot, a check before any tolerance, and a negative number in a tolerance.

@@ -1,5 +1,7 @@
 # Reviews
 
+Bugs 1 to 4 below have since been fixed, and so have "A setup on a struck mark isn't warned of" and "A reset target height hides a correction".
+
 ## 2027-01-07, at 242f2ac
 
 Two small bugs, both in the causes that `compare` gives. I saw no wrong coordinate, distance or notice, and no crash.
