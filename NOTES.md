@@ -1,8 +1,5 @@
 # Notes
 
-## Open questions
-- Should a cause be traceable through a point that's too near its place to be listed? A backsight that's out by 0.0004 can move a far point by more. The cause is named at that point, but the backsight has no entry unless it was overwritten, since the ticket leaves the listed points as they are.
-
 ## Rules that must always hold
 1. Correcting a setup recomputes exactly the points that depend on it, through any number of later setups.
 2. An observation made before a new setup has a reference direction is refused, unless it's struck.

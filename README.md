@@ -93,6 +93,16 @@ The book can't say which mark the crew meant, so these points may be far from wh
 
 Start with the setup whose point "was reused". That also settles those like C, which only rest on its points. Confirming their own stations doesn't, and nor does correcting a height.
 
+## Limits
+
+- A book that's cut short within its last number is accepted. If a distance of `50` is cut to `5`, the shot is placed at 5, and nothing warns you.
+- A check from a setup with no height is judged on the plan alone. Its notice says `no elevation`, but it gives the setup no `missing` notice.
+- A description can't hold an inch mark. `"5/8" #5 rebar"` is read as `5/8` and a comment, and `"1/2" rebar"` stops the run.
+- A byte that isn't UTF-8 stops the run with no line number, even if it's in a comment.
+- A correction that names a reused number means the first mark, and raises no doubt, even if it only mends a typing slip.
+- Correcting every setup of a traverse of thousands is slow, since each correction recomputes all the setups that depend on it.
+- A cause can be carried through a point that's off by too little to show it. For example, a backsight that's out by 0.0004 can move a far point by much more. The backsight then has no entry in the report, or has one without that cause.
+
 ## What's proved
 
 The proofs start from a book's lines once they've been read, and don't rule out a crash. The rules below share three gaps, which are only tested:
