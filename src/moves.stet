@@ -59,7 +59,7 @@ fn move_of(number: PointNumber, old_point: OldPoint, survey: Survey) -> Move? {
   Move { number, description, was, change, causes: causes_of(old_point, now) }
 }
 
-// The figure is NOTES.md's, and is written out so that the claims don't follow `smallest_move`.
+// The figure is README.md's, and is written out so that the claims don't follow `smallest_move`.
 spec fn is_in_place(was: Position, now: Position?) -> Bool {
   now is some(position)
     and position.elevation is not none
