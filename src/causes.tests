@@ -1,20 +1,17 @@
 // Reads the causes from the printed report, as a surveyor would, and compares books that should
 // have the same ones. None of this needs a rule for tracing.
 import random
-import ./book
+import ./helpers { Compared, replay_of }
 import ./model { struck_book }
-import ./moves
-import ./replay { Replay }
 import ./report
 
 // Each entry's causes, by what a cause would call it: "point 11" or "point 11 of line 10".
 type Entries = Map<Text, List<Text>>
 
 fn entries_of(book_lines: [Text]) -> Entries {
-  lines = book.parse(book_lines.join("\n"))
-  survey = Replay.of(lines).survey
+  Compared { survey, comparison } = Compared.of(book_lines.join("\n"))
   var entries = Entries(), name = ""
-  for line in report.format(survey, moves.compare(lines, survey), []).lines() {
+  for line in report.format(survey, comparison, []).lines() {
     if line.strip_prefix("  ") is some(cause) {
       entries[name].push(cause)
     } else if line.starts_with("point") or line.starts_with("overwritten") {
@@ -171,7 +168,7 @@ test "a leftover that changed nothing changes no cause" (seed: u64) {
     right = booked_twice(lines, at, none)
 
     // A correction can't name a point that isn't known.
-    refused = Replay.of(book.parse(right.join("\n"))).refused
+    refused = replay_of(right.join("\n")).refused
     if refused.any(record => record.line.number == at + 5) { continue }
     expected = causes_apart_from_50(right)
     for slip in Slip.all {

@@ -1,9 +1,8 @@
-import ./book
-import ./helpers { first_setup }
+import ./helpers { first_setup, replay_of }
 
 // Setup A is on point 1, and sights point 2. Its target is 0.5 above its instrument.
 fn outcomes(lines: [Str]) -> List<Text> {
-  judge(Replay.of(book.parse(first_setup + lines.join("\n")))).map(verdict => {
+  judge(replay_of(first_setup + lines.join("\n"))).map(verdict => {
     if verdict.passes() { "passes" } else if verdict.closure is none { "held" } else { "fails" }
   })
 }

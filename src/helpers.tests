@@ -1,7 +1,19 @@
-import ./measures { Position, format_length }
+// Openings for books, and the steps that take a book through the program.
+import ./book
+import ./measures { PointNumber, Position, format_length }
+import ./faults { Cause }
+import ./moves { Comparison }
+import ./replay { Replay }
+import ./report
+import ./survey { Survey }
+import ./tracing
 
 // Point 2 is due north of point 1.
 pub const controls = "control 1 1000 1000 50\ncontrol 2 1100 1000 50\n"
+
+// These are lines 1 to 5. Point 3 is due east of point 1.
+pub const first_setup =
+  controls + "setup A on 1 height 1.5 target 2\nbacksight 2 0-00-00\nshot 3 90-00-00 90-00-00 100\n"
 
 pub fn shown(position: Position?) -> Text {
   some(placed) = position else return "nowhere"
@@ -9,6 +21,24 @@ pub fn shown(position: Position?) -> Text {
   "{format_length(placed.north)} {format_length(placed.east)} {elevation}"
 }
 
-// These are lines 1 to 5. Point 3 is due east of point 1.
-pub const first_setup =
-  controls + "setup A on 1 height 1.5 target 2\nbacksight 2 0-00-00\nshot 3 90-00-00 90-00-00 100\n"
+pub fn replay_of(text: Str) -> Replay { Replay.of(book.parse(text)) }
+
+// A book's comparison, and the survey that it takes to word it.
+pub data Compared { survey: Survey, comparison: Comparison }
+
+pub fn Compared.of(text: Str) -> Compared {
+  lines = book.parse(text)
+  survey = Replay.of(lines).survey
+  Compared { comparison: moves.compare(lines, survey), survey }
+}
+
+// As the report words them.
+pub fn Compared.describe(self, causes: [Cause]) -> List<Text> {
+  causes.map(cause => report.describe_cause(@survey, @comparison, cause))
+}
+
+// Where the old module has each point at the end of the book.
+pub fn old_positions(text: Str) -> Map<PointNumber, Position> {
+  points = tracing.old_points(book.parse(text), replay_of(text).survey, tolerance: 1e-8).last
+  Map.of_pairs(points.map((number, point) => (number, point.position)))
+}

@@ -2,14 +2,11 @@
 // point out afresh from the corrected setups, and its causes from a full history. It shares no code
 // with the program.
 import random { Rng }
-import ./book
 import ./coordinates
-import ./measures { PointNumber, Position }
-import ./moves
+import ./helpers { Compared, old_positions, replay_of }
 import ./notices { Notice }
 import ./replay { Replay }
 import ./report
-import ./tracing
 
 // With so few numbers, they're often reused or unknown. Points 0 and 1 begin as control.
 type Number = Int where 0 <= it <= 7
@@ -719,8 +716,8 @@ fn check_csv(model: Model, csv: Str) {
 
 fn check(actions: [Action], strikes: Set<Int> = Set()) {
   model = modelled(actions, strikes)
-  lines = book.parse(model.lines.join("\n"))
-  replay = Replay.of(lines)
+  text = model.lines.join("\n")
+  replay = replay_of(text)
   expect replay.refused.map(refused => refused.line.number) == model.refused_lines
   expect replay.corrected.map(each_one => each_one.recomputed.map(number => Int(number)))
     == model.recomputed
@@ -734,7 +731,8 @@ fn check(actions: [Action], strikes: Set<Int> = Set()) {
     expect notices.list(replay).any(notice => notice.text.starts_with("missing"))
   }
 
-  comparison = moves.compare(lines, replay.survey)
+  compared = Compared.of(text)
+  comparison = compared.comparison
   expect comparison.point_count == model.last_writes.size
   numbers = comparison.moves.map(move => move.number)
   expect numbers == Set.of(numbers).keys().sorted()
@@ -754,7 +752,7 @@ fn check(actions: [Action], strikes: Set<Int> = Set()) {
     expect (listed is none) == agrees
     move = listed else continue
     expect not move.causes.is_empty()
-    causes = move.causes.map(cause => report.describe_cause(replay.survey, comparison, cause))
+    causes = compared.describe(move.causes)
     expect causes.sorted() == model.causes(model.writes[at]).sorted()
     expect move.causes.map(cause => cause.through is not none).is_sorted()
     match move.change {
@@ -773,7 +771,7 @@ fn check(actions: [Action], strikes: Set<Int> = Set()) {
   expect comparison.overwritten.keys().map(stored => stored.line).is_sorted()
   for stored, causes in comparison.overwritten {
     write = model.writes.first_where(write => write.line == stored.line) else panic("it's stored")
-    texts = causes.map(cause => report.describe_cause(replay.survey, comparison, cause))
+    texts = compared.describe(causes)
     choices: List<List<Respect>> = [[], [:plan], [:elevation], [:plan, :elevation]]
     expect write.number == stored.number
     expect choices.any(slight => texts.sorted() == model.causes(write, slight).sorted())
@@ -862,11 +860,10 @@ test "a crowded traverse agrees with the model" (seed: u64) {
 }
 
 // All that the two commands print, a line at a time.
-fn outputs(book_lines: [Text]) -> List<Text> {
-  lines = book.parse(book_lines.join("\n"))
-  replay = Replay.of(lines)
-  compared = report.format(replay.survey, moves.compare(lines, replay.survey), [])
-  notices.list(replay).map(notice => notice.shown()) + [compared, coordinates.to_csv(replay.survey)]
+fn outputs(text: Str) -> List<Text> {
+  Compared { survey, comparison } = Compared.of(text)
+  notices.list(replay_of(text)).map(notice => notice.shown())
+    + [report.format(survey, comparison, []), coordinates.to_csv(survey)]
 }
 
 test "checks and tolerances add their own notices, and change nothing else" (seed: u64) {
@@ -875,14 +872,14 @@ test "checks and tolerances add their own notices, and change nothing else" (see
   lines = modelled(crowded_book(edit rng)).lines
   without: List<Text> =
     lines.map(line => if line.cut(' ').0 is "check" | "tolerance" { "" } else { line })
-  var rest = outputs(lines).filter(text => not text.contains(": suspect: "))
+  var rest = outputs(lines.join("\n")).filter(text => not text.contains(": suspect: "))
   for index, line in lines {
     if not line.starts_with("check") { continue }
     at = rest.find_where(text => text.starts_with("line {index + 1}: "))
     _ = rest.remove(at else panic("a check has no notice"))
   }
 
-  expect rest == outputs(without)
+  expect rest == outputs(without.join("\n"))
 }
 
 // A book has from a quarter to all of its shots struck.
@@ -916,20 +913,18 @@ pub fn struck_book(seed: u64) -> List<Text> {
   modelled(actions, any_strikes(edit rng, actions)).lines
 }
 
-fn replay_of(book_lines: [Text]) -> Replay { Replay.of(book.parse(book_lines.join("\n"))) }
-
 test "deleting the struck lines changes no coordinate" (seed: u64) {
   lines = struck_book(seed)
   without = lines.filter(line => not line.starts_with("struck"))
-  expect coordinates.to_csv(replay_of(lines).survey)
-    == coordinates.to_csv(replay_of(without).survey)
+  expect coordinates.to_csv(replay_of(lines.join("\n")).survey)
+    == coordinates.to_csv(replay_of(without.join("\n")).survey)
 }
 
 fn is_doubt(notice: Notice) -> Bool { notice.text.starts_with("doubtful") }
 
 test "a struck shot adds one notice, which isn't a problem, and changes only doubts" (seed: u64) {
   lines = struck_book(seed)
-  replay = replay_of(lines)
+  replay = replay_of(lines.join("\n"))
   var rest = notices.list(replay), blanked = copy lines, as_reuses = copy lines
   for index, line in lines {
     if not line.starts_with("struck") { continue }
@@ -943,18 +938,12 @@ test "a struck shot adds one notice, which isn't a problem, and changes only dou
     as_reuses[struck.line - 1] = if is_taken { "control {struck.number} 0 0 0" } else { "" }
   }
 
-  expect rest.filter(is_doubt) == notices.list(replay_of(as_reuses)).filter(is_doubt)
+  expect rest.filter(is_doubt) == notices.list(replay_of(as_reuses.join("\n"))).filter(is_doubt)
   expect rest.filter(notice => not is_doubt(notice))
-    == notices.list(replay_of(blanked)).filter(notice => not is_doubt(notice))
-}
-
-fn old_positions(book_lines: [Text]) -> Map<PointNumber, Position> {
-  lines = book.parse(book_lines.join("\n"))
-  points = tracing.old_points(lines, Replay.of(lines).survey, tolerance: rounding).last
-  Map.of_pairs(points.map((number, point) => (number, point.position)))
+    == notices.list(replay_of(blanked.join("\n"))).filter(notice => not is_doubt(notice))
 }
 
 test "striking shots changes none of the old module's positions" (seed: u64) {
-  lines = struck_book(seed)
-  expect old_positions(lines) == old_positions(lines.map(line => copy line.trim_prefix("struck ")))
+  text = struck_book(seed).join("\n")
+  expect old_positions(text) == old_positions(text.replace("struck ", ""))
 }

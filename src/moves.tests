@@ -1,7 +1,5 @@
 // Plants one mistake in a sound traverse, so the right cause is known without any rule for tracing.
-import ./book
-import ./replay { Replay }
-import ./report
+import ./helpers { Compared, old_positions, replay_of }
 
 type Turn = Int where 150 <= it <= 210
 type SetupIndex = Int where 1 <= it <= 4
@@ -101,15 +99,13 @@ test "one mistake moves the points after it, and is the only cause of each" (
   at: SetupIndex,
 ) {
   for plant in Plant.all {
-    lines = book.parse(traverse(legs, at, plant))
-    reduced = Replay.of(lines).survey
-    comparison = compare(lines, reduced)
-    moves = comparison.moves
+    compared = Compared.of(traverse(legs, at, plant))
+    moves = compared.comparison.moves
     expect moves.map(move => Int(move.number))
       == [3, 4, 5, 6, 7, 8].filter(number => number >= at + 3)
     for move in moves {
       expect move.causes.size == 1
-      text = report.describe_cause(reduced, comparison, move.causes[0])
+      text = compared.describe(move.causes)[0]
       expect text.starts_with(plant.cause)
       expect text.contains(match plant {
         :reused_number => "overwrote point {at + 3}"
@@ -122,11 +118,6 @@ test "one mistake moves the points after it, and is the only cause of each" (
   }
 }
 
-fn moves_in(text: Str) -> List<Move> {
-  lines = book.parse(text)
-  compare(lines, Replay.of(lines).survey).moves
-}
-
 // The other job shoots point 52 from a short backsight, which a reused number has slipped sideways.
 test "another job in the book changes no point's causes, however slight its own fault" (
   legs: [Leg; 6],
@@ -134,6 +125,7 @@ test "another job in the book changes no point's causes, however slight its own 
   plant: Plant,
 ) {
   text = traverse(legs, at, plant)
+  alone = Compared.of(text).comparison.moves
   for slip in ["0.1", "0.0001", "0.00000002", "0.000000005"] {
     other_job = """
       control 50 0 0 0
@@ -144,16 +136,15 @@ test "another job in the book changes no point's causes, however slight its own 
       shot 52 0-00-00 90-00-00 1000
       """
 
-    moves = moves_in(text + other_job)
-    expect moves.filter(move => move.number < 50) == moves_in(text)
+    moves = Compared.of(text + other_job).comparison.moves
+    expect moves.filter(move => move.number < 50) == alone
     expect moves.last() is some(move) and move.number == 52 and move.causes.size == 1
   }
 }
 
 test "a book with no mistake has the old module's coordinates, to the last bit" (legs: [Leg; 6]) {
-  lines = book.parse(traverse(legs.map(leg => Leg { ..leg, decoy: none }), 0, none))
-  reduced = Replay.of(lines).survey
-  old_points = tracing.old_points(lines, reduced, rounding).last
-  expect old_points.size == 10
-  for number, old_point in old_points { expect reduced.position(number) == old_point.position }
+  text = traverse(legs.map(leg => Leg { ..leg, decoy: none }), 0, none)
+  (reduced, positions) = (replay_of(text).survey, old_positions(text))
+  expect positions.size == 10
+  for number, position in positions { expect reduced.position(number) == position }
 }

@@ -1,9 +1,8 @@
-import ./book
-import ./helpers { first_setup }
+import ./helpers { first_setup, replay_of }
 
 // The lines are numbered from 6.
 fn notices_after(lines: [Str]) -> List<Text> {
-  list(Replay.of(book.parse(first_setup + lines.join("\n")))).map(notice => notice.shown())
+  list(replay_of(first_setup + lines.join("\n"))).map(notice => notice.shown())
 }
 
 expect format_points([]) == "no points"
@@ -146,7 +145,7 @@ data Leg { station: u8, backsight: u8?, turn: u8, takes_number_of: u8?, is_struc
 
 // Marks 0 and 1 are control, and each leg shoots the next. `numbers` is what the crew calls them.
 // Only a shot that reuses a number is ever struck.
-fn replay_of(legs: [Leg], numbers: [Int]) -> Replay {
+fn book_of(legs: [Leg], numbers: [Int]) -> Text {
   var text = "control {numbers[0]} 0 0 0\ncontrol {numbers[1]} 70 20 1\n"
   for index, leg in legs {
     marks = numbers[..index + 2]
@@ -157,7 +156,7 @@ fn replay_of(legs: [Leg], numbers: [Int]) -> Replay {
     text += "shot {numbers[index + 2]} {leg.turn}-00-00 89-00-00 {30 + index}\n"
   }
 
-  Replay.of(book.parse(text))
+  text
 }
 
 // This needs no rule for what's doubtful: the same day's work is booked again with no number
@@ -173,7 +172,7 @@ test "a point that a reused number puts in the wrong place is named, struck or n
     )
   }
 
-  (booked, meant) = (replay_of(legs, numbers), replay_of(legs, own_numbers))
+  (booked, meant) = (replay_of(book_of(legs, numbers)), replay_of(book_of(legs, own_numbers)))
   problems = list(booked).filter(notice => notice.is_problem)
   for number in booked.survey.points.keys() {
     position = booked.survey.position(number) else continue

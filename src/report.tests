@@ -1,12 +1,8 @@
-import ./book
-import ./helpers { first_setup }
-import ./moves
-import ./replay { Replay }
+import ./helpers { Compared, first_setup }
 
 // Returns the report's line for each point. The book's lines are numbered from 6.
 fn moves_after(more: [Str]) -> List<Text> {
-  lines = book.parse(first_setup + more.join("\n"))
-  moves.compare(lines, Replay.of(lines).survey).moves.map(describe_move)
+  Compared.of(first_setup + more.join("\n")).comparison.moves.map(describe_move)
 }
 
 test "a leftover that happens to be right moves nothing" {

@@ -1,10 +1,6 @@
 import random { Rng }
-import ./book
-import ./helpers { first_setup }
-import ./replay { Replay }
+import ./helpers { first_setup, replay_of }
 import ./survey { Survey }
-
-fn survey_of(text: Str) -> Survey { Replay.of(book.parse(text)).survey }
 
 fn point_in(survey: Survey, number: Int) -> Leg? { leg_to(survey.points[number].source) }
 
@@ -25,7 +21,7 @@ const branches = """
   """
 
 test "a route runs back until its two ways meet, or both reach control" {
-  survey = survey_of(first_setup + branches)
+  survey = replay_of(first_setup + branches).survey
   (from, to, length, meeting) = each(
     (1, 2, 0.0, 1),
     (4, 4, 0.0, 4),
@@ -41,7 +37,7 @@ test "a route runs back until its two ways meet, or both reach control" {
 }
 
 test "a route follows a corrected station" {
-  survey = survey_of(first_setup + branches + "correct C on 5")
+  survey = replay_of(first_setup + branches + "correct C on 5").survey
   expect Routes.of(survey.setups).between(point_in(survey, 6), point_in(survey, 4)).length == 70.0
 }
 
@@ -57,7 +53,7 @@ fn branching_survey(edit rng: Rng) -> Survey {
     }
   }
 
-  survey_of(text)
+  replay_of(text).survey
 }
 
 fn way_back(survey: Survey, point: Leg?) -> List<Leg> {

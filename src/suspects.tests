@@ -1,7 +1,6 @@
-import ./book
+import ./helpers { replay_of }
 import ./measures { Shift }
 import ./notices
-import ./replay { Replay }
 
 // Each u8 picks one of the points that are in the ground by then, and each setup shoots the next.
 data Traverse { stations: [u8; 8], closes_on: u8, side_work: [(u8, u8); 3] }
@@ -45,10 +44,10 @@ fn closing_lines(sound: Survey, number: Int) -> Text {
 test "once a check finds a mistake in a traverse, every point that it misplaces is named" (
   traverse: Traverse,
 ) {
-  sound = Replay.of(book.parse(book_of(traverse, none))).survey
+  sound = replay_of(book_of(traverse, none)).survey
   closing = closing_lines(sound, Int(traverse.closes_on) % 8)
   for blunder in 0..=8 {
-    replay = Replay.of(book.parse(book_of(traverse, blunder) + closing))
+    replay = replay_of(book_of(traverse, blunder) + closing)
     texts = notices.list(replay).map(notice => copy notice.text)
     is_caught = texts.any(text => text.starts_with("failed"))
 
@@ -79,6 +78,6 @@ test "a wrong backsight point can fail a check, and gets no notice itself" {
     check 2 0-00-00 90-00-00 100
     """
 
-  [notice] = notices.list(Replay.of(book.parse(text))) else panic("there's just one notice")
+  [notice] = notices.list(replay_of(text)) else panic("there's just one notice")
   expect notice.shown().starts_with("line 9: failed: ")
 }

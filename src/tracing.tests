@@ -1,15 +1,10 @@
-import ./helpers { controls, first_setup }
-import ./moves
-import ./replay { Replay }
-import ./report
+import ./helpers { Compared, controls, first_setup }
 
 // Returns each listed point's causes, after its number.
 fn causes_in(text: Str) -> List<Text> {
-  lines = book.parse(text)
-  reduced = Replay.of(lines).survey
-  comparison = moves.compare(lines, reduced)
-  comparison.moves.flat_map(move => {
-    move.causes.map(cause => "{move.number} {report.describe_cause(reduced, comparison, cause)}")
+  compared = Compared.of(text)
+  compared.comparison.moves.flat_map(move => {
+    compared.describe(move.causes).map(cause => "{move.number} {cause}")
   })
 }
 
