@@ -2,7 +2,16 @@
 import server/scenarios { CommandResult, run_command, write_file }
 import ./helpers { first_setup }
 
-const header = "point,north,east,elevation,description\n"
+// Lines 1 and 2. Point 2 is due north of point 1.
+const monuments = "control 1 1000 1000 100\ncontrol 2 1100 1000 100\n"
+
+const setup_a = "setup A on 1 height 1.5 target 1.5\nbacksight 2 0-00-00\n"
+
+// Lines 1 to 4.
+const facing_north = monuments + setup_a
+
+// Lines 1 to 5, of which this is line 3.
+fn facing_north_with(line: Str) -> Text { "{monuments}{line}\n{setup_a}" }
 
 const first_rows =
   "1,1000.000,1000.000,50.000,\n2,1100.000,1000.000,50.000,\n3,1000.000,1100.000,49.500,\n"
@@ -17,44 +26,62 @@ fn with_book(text: [u8], scene: fn()) {
   })
 }
 
-test "points are listed by number" with scenarios {
-  more = "setup B on 3\nbacksight 1 0-00-00\nshot 0 90-00-00 90-00-00 5 \"pin, bent\"\n"
-  with_book(first_setup + more, () => {
-    expect run_command("points book") == CommandResult {
-      stdout: header + "0,1005.000,1100.000,,\"pin, bent\"\n" + first_rows,
-      stderr: """
-        line 6: missing: setup B has no instrument height for point 0
-        line 6: missing: setup B has no target height for point 0
+fn expect_report(text: [u8], expected: Str, exit_code: u8 = 1) {
+  with_book(text, () => {
+    expect run_command("compare book") == CommandResult { exit_code, stdout: expected }
+  })
+}
 
-        """,
+// `rows` is the CSV below its header.
+fn expect_points(text: [u8], rows: Str, stderr: Str, exit_code: u8 = 1) {
+  stdout = "point,north,east,elevation,description\n{rows}"
+  with_book(text, () => {
+    expect run_command("points book") == CommandResult { exit_code, stdout, stderr }
+  })
+}
+
+fn expect_unreadable(text: [u8], message: Str) {
+  with_book(text, () => {
+    for command in ["points book", "compare book"] {
+      expect run_command(command) == CommandResult { exit_code: 2, stderr: "stood: {message}\n" }
     }
   })
+}
+
+test "points are listed by number" with scenarios {
+  more = "setup B on 3\nbacksight 1 0-00-00\nshot 0 90-00-00 90-00-00 5 \"pin, bent\"\n"
+  rows = "0,1005.000,1100.000,,\"pin, bent\"\n" + first_rows
+  stderr = """
+    line 6: missing: setup B has no instrument height for point 0
+    line 6: missing: setup B has no target height for point 0
+
+    """
+
+  expect_points(first_setup + more, rows, stderr, exit_code: 0)
 }
 
 test "refused and held shots get no coordinates" with scenarios {
   shot = "shot 4 0-00-00 90-00-00 5\n"
-  with_book(first_setup + "setup B on 99\n{shot}backsight 1 0-00-00\n{shot}", () => {
-    expect run_command("points book") == CommandResult {
-      exit_code: 1,
-      stdout: header + first_rows,
-      stderr: """
-        line 6: held: setup B can't place point 4, since its station, point 99, wasn't known
-        line 6: missing: setup B has no instrument height for point 4
-        line 6: missing: setup B has no target height for point 4
-        line 7: refused: point 4 was shot before setup B had a reference direction
+  stderr = """
+    line 6: held: setup B can't place point 4, since its station, point 99, wasn't known
+    line 6: missing: setup B has no instrument height for point 4
+    line 6: missing: setup B has no target height for point 4
+    line 7: refused: point 4 was shot before setup B had a reference direction
 
-        """,
-    }
-  })
+    """
+
+  expect_points(
+    first_setup + "setup B on 99\n{shot}backsight 1 0-00-00\n{shot}",
+    first_rows,
+    stderr,
+  )
 }
 
 test "a correction is reported, but isn't a problem" with scenarios {
-  with_book(first_setup + "correct A height 2\n", () => {
-    expect run_command("points book") == CommandResult {
-      stdout: header + first_rows.replace("49.500", "50.000"),
-      stderr: "line 6: corrected: setup A, which recomputes point 3; the largest move is 0.500, at point 3\n",
-    }
-  })
+  rows = first_rows.replace("49.500", "50.000")
+  stderr =
+    "line 6: corrected: setup A, which recomputes point 3; the largest move is 0.500, at point 3\n"
+  expect_points(first_setup + "correct A height 2\n", rows, stderr, exit_code: 0)
 }
 
 test "a book that can't be read gives no output" with scenarios {
@@ -72,10 +99,7 @@ test "a book that can't be read gives no output" with scenarios {
 
 test "a clean book agrees with the old module" with scenarios {
   (text, count) = each((first_setup, 3), ("", 0))
-  with_book(text, () => {
-    expect run_command("compare book")
-      == CommandResult { stdout: "Points that differ from the old module's: 0 of {count}\n" }
-  })
+  expect_report(text, "Points that differ from the old module's: 0 of {count}\n", exit_code: 0)
 }
 
 test "a refusal needs attention even if nothing moves" with scenarios {
@@ -94,12 +118,7 @@ test "a book can't write control characters to the terminal" with scenarios {
   })
 }
 
-test "the example's report" with scenarios {
-  with_book(example, () => {
-    expect run_command("compare book")
-      == CommandResult { exit_code: 1, stdout: example_report.utf8_lossy() }
-  })
-}
+test "the example's report" with scenarios { expect_report(example, example_report.utf8_lossy()) }
 
 // Changes one byte of the example, or cuts it off there.
 test "a damaged book gives a report or one message" (position: u16, new_byte: u8?) with scenarios {
@@ -117,11 +136,7 @@ test "a damaged book gives a report or one message" (position: u16, new_byte: u8
 }
 
 // The crew gives a nail the corner's number, and then stands on the nail.
-const nail_book = """
-  control 1 1000 1000 100
-  control 2 1100 1000 100
-  setup A on 1 height 1.5 target 1.5
-  backsight 2 0-00-00
+const nail_book = facing_north + """
   shot 10 90-00-00 90-00-00 50 "corner"
   shot 10 180-00-00 90-00-00 80 "nail"
   setup B on 10 height 1.5 target 1.5
@@ -157,29 +172,18 @@ const nail_moves = """
 
   """
 
-fn expect_report(text: Str, expected: Str, exit_code: u8 = 1) {
-  with_book(text, () => {
-    expect run_command("compare book") == CommandResult { exit_code, stdout: expected }
-  })
-}
-
 test "points that rest on a reused number are printed with a warning" with scenarios {
-  with_book(nail_book, () => {
-    expect run_command("points book") == CommandResult {
-      exit_code: 1,
-      stderr: nail_refusal + nail_doubts,
-      stdout: """
-        point,north,east,elevation,description
-        1,1000.000,1000.000,100.000,
-        2,1100.000,1000.000,100.000,
-        10,1000.000,1050.000,100.000,corner
-        20,1030.000,1050.000,100.000,nail
-        21,1000.000,1060.000,100.000,pin
-        30,1035.000,1050.000,100.000,pin
+  rows = """
+    1,1000.000,1000.000,100.000,
+    2,1100.000,1000.000,100.000,
+    10,1000.000,1050.000,100.000,corner
+    20,1030.000,1050.000,100.000,nail
+    21,1000.000,1060.000,100.000,pin
+    30,1035.000,1050.000,100.000,pin
 
-        """,
-    }
-  })
+    """
+
+  expect_points(nail_book, rows, nail_refusal + nail_doubts)
 }
 
 test "the report says which setups rest on a reused number" with scenarios {
@@ -220,11 +224,7 @@ test "a corrected height settles nothing, and nor does confirming a doubtful poi
 
 test "a reuse counts up to the line that names the point, whatever it's refused for"
     with scenarios {
-  text = """
-    control 1 1000 1000 100
-    control 2 1100 1000 100
-    setup A on 1 height 1.5 target 1.5
-    backsight 2 0-00-00
+  text = facing_north + """
     shot 10 90-00-00 90-00-00 50
     setup B on 10 height 1.5 target 1.5
     control 10 1000 1050 100
@@ -269,18 +269,14 @@ const heightless_book = """
 const missing_height = "line 5: missing: setup B has no instrument height for point 20\n"
 
 test "a missing height is reported, but isn't a problem" with scenarios {
-  with_book(heightless_book, () => {
-    expect run_command("points book") == CommandResult {
-      stderr: missing_height,
-      stdout: """
-        point,north,east,elevation,description
-        1,1000.000,1000.000,100.000,
-        10,1000.000,1050.000,100.000,
-        20,1030.000,1050.000,,
+  rows = """
+    1,1000.000,1000.000,100.000,
+    10,1000.000,1050.000,100.000,
+    20,1030.000,1050.000,,
 
-        """,
-    }
-  })
+    """
+
+  expect_points(heightless_book, rows, missing_height, exit_code: 0)
 }
 
 test "the report names a missing height even if the point's number is reused" with scenarios {
@@ -298,11 +294,7 @@ test "the report names a missing height even if the point's number is reused" wi
 }
 
 test "each missing height lists the shots that still need it, held or not" with scenarios {
-  text = """
-    control 1 1000 1000 100
-    control 2 1100 1000 100
-    setup A on 1 height 1.5 target 1.5
-    backsight 2 0-00-00
+  text = facing_north + """
     shot 10 90-00-00 90-00-00 50
     setup B on 10
     backsight 1 0-00-00
@@ -337,12 +329,7 @@ test "each missing height lists the shots that still need it, held or not" with 
 }
 
 // Lines 1 to 11. The last station is 40 due east of point 1.
-const open_traverse = """
-  control 1 1000 1000 100
-  control 2 1100 1000 100
-  tolerance 0.010 0.010 ppm 100
-  setup A on 1 height 1.5 target 1.5
-  backsight 2 0-00-00
+const open_traverse = facing_north_with("tolerance 0.010 0.010 ppm 100") + """
   shot 10 53-07-48.368 90-00-00 50 "nail"
   setup B on 10 height 1.5 target 1.5
   backsight 1 0-00-00
@@ -365,9 +352,7 @@ test "a traverse that closes needs no attention" with scenarios {
 }
 
 test "a check that can't be judged says why" with scenarios {
-  text = """
-    control 1 1000 1000 100
-    control 2 1100 1000 100
+  text = monuments + """
     tolerance 0.010 0.010
     setup A on 1 height 1.5 target 1.5
     check 2 0-00-00 90-00-00 100
@@ -396,12 +381,7 @@ test "a check that can't be judged says why" with scenarios {
 }
 
 test "a check has its own target and tolerance, and needs no heights" with scenarios {
-  text = """
-    control 1 1000 1000 100
-    control 2 1100 1000 100
-    tolerance 0 0
-    setup A on 1 height 1.5 target 1.5
-    backsight 2 0-00-00
+  text = facing_north_with("tolerance 0 0") + """
     check 2 0-00-00 88-51-15.3 100.020 target 3.5
     shot 10 0-00-00 90-00-00 60
     tolerance 0.003 0 ppm 20
@@ -423,22 +403,13 @@ test "a check has its own target and tolerance, and needs no heights" with scena
 }
 
 test "a check before any tolerance stops the run" with scenarios {
-  text = """
-    control 1 1000 1000 100
-    control 2 1100 1000 100
-    setup A on 1 height 1.5 target 1.5
-    backsight 2 0-00-00
+  text = facing_north + """
     check 2 0-00-00 90-00-00 100
     tolerance 0.010 0.010
 
     """
 
-  with_book(text, () => {
-    expect run_command(each("points book", "compare book")) == CommandResult {
-      exit_code: 2,
-      stderr: "stood: line 5: a tolerance has to come before this line\n",
-    }
-  })
+  expect_unreadable(text, "line 5: a tolerance has to come before this line")
 }
 
 test "a failed check makes its route suspect, and all that rests on that" with scenarios {
@@ -473,34 +444,26 @@ test "a failed check makes its route suspect, and all that rests on that" with s
 }
 
 test "suspect points are printed with a warning" with scenarios {
-  with_book(open_traverse + "check 1 270-00-00 90-00-00 40.030 \"monument\"\n", () => {
-    expect run_command("points book") == CommandResult {
-      exit_code: 1,
-      stderr: """
-        line 4: suspect: setup A places point 10, but is on the route of the failed check on line 12
-        line 7: suspect: setup B places point 11, but is on the route of the failed check on line 12
-        line 12: failed: point 1 from setup C misses by 0.030 on the plan (north +0.000, east -0.030, up +0.000) over 120.030, 1:4001; allowed 0.022 on the plan and 0.010 in elevation
+  rows = """
+    1,1000.000,1000.000,100.000,
+    2,1100.000,1000.000,100.000,
+    10,1030.000,1040.000,100.000,nail
+    11,1000.000,1040.000,100.000,nail
 
-        """,
-      stdout: """
-        point,north,east,elevation,description
-        1,1000.000,1000.000,100.000,
-        2,1100.000,1000.000,100.000,
-        10,1030.000,1040.000,100.000,nail
-        11,1000.000,1040.000,100.000,nail
+    """
 
-        """,
-    }
-  })
+  stderr = """
+    line 4: suspect: setup A places point 10, but is on the route of the failed check on line 12
+    line 7: suspect: setup B places point 11, but is on the route of the failed check on line 12
+    line 12: failed: point 1 from setup C misses by 0.030 on the plan (north +0.000, east -0.030, up +0.000) over 120.030, 1:4001; allowed 0.022 on the plan and 0.010 in elevation
+
+    """
+
+  expect_points(open_traverse + "check 1 270-00-00 90-00-00 40.030 \"monument\"\n", rows, stderr)
 }
 
 test "a route starts from the corrected station, and stops where its ways meet" with scenarios {
-  text = """
-    control 1 1000 1000 100
-    control 2 1100 1000 100
-    tolerance 0.010 0.010
-    setup A on 1 height 1.5 target 1.5
-    backsight 2 0-00-00
+  text = facing_north_with("tolerance 0.010 0.010") + """
     shot 10 90-00-00 90-00-00 100
     setup B on 10 height 1.5 target 1.5
     backsight 1 0-00-00
@@ -533,12 +496,7 @@ test "a route starts from the corrected station, and stops where its ways meet" 
 }
 
 test "a suspect setup names its first failed check, after its doubt" with scenarios {
-  text = """
-    control 1 1000 1000 100
-    control 2 1100 1000 100
-    tolerance 0.010 0.010
-    setup A on 1 height 1.5 target 1.5
-    backsight 2 0-00-00
+  text = facing_north_with("tolerance 0.010 0.010") + """
     shot 10 90-00-00 90-00-00 50
     control 10 1000 1050 100
     setup B on 10 target 1.5
@@ -570,15 +528,6 @@ test "a suspect setup names its first failed check, after its doubt" with scenar
   expect_report(text, expected)
 }
 
-// Lines 1 to 4.
-const facing_north = """
-  control 1 1000 1000 100
-  control 2 1100 1000 100
-  setup A on 1 height 1.5 target 1.5
-  backsight 2 0-00-00
-
-  """
-
 const struck_nail = "struck shot 10 90-00-00 90-00-00 48 \"nail\"\n"
 const nail_again = "shot 10 90-00-00 90-00-00 50 \"nail\"\n"
 const struck_notice = "line 5: struck: the shot to point 10 from setup A\n"
@@ -591,23 +540,19 @@ const on_the_nail = """
   """
 
 test "a struck shot leaves its number for the shot that's taken again" with scenarios {
-  with_book(facing_north + struck_nail + nail_again + on_the_nail, () => {
-    expect run_command("points book") == CommandResult {
-      stderr: struck_notice,
-      stdout: """
-        point,north,east,elevation,description
-        1,1000.000,1000.000,100.000,
-        2,1100.000,1000.000,100.000,
-        10,1000.000,1050.000,100.000,nail
-        20,1030.000,1050.000,100.000,corner
+  text = facing_north + struck_nail + nail_again + on_the_nail
+  rows = """
+    1,1000.000,1000.000,100.000,
+    2,1100.000,1000.000,100.000,
+    10,1000.000,1050.000,100.000,nail
+    20,1030.000,1050.000,100.000,corner
 
-        """,
-    }
+    """
 
-    expect run_command("compare book") == CommandResult {
-      stdout: struck_notice + "\nPoints that differ from the old module's: 0 of 4\n",
-    }
-  })
+  expect_points(text, rows, struck_notice, exit_code: 0)
+
+  total = "\nPoints that differ from the old module's: 0 of 4\n"
+  expect_report(text, struck_notice + total, exit_code: 0)
 }
 
 test "a struck shot's target height is left over in the old module" with scenarios {
@@ -625,9 +570,7 @@ test "a struck shot's target height is left over in the old module" with scenari
 }
 
 test "a struck shot isn't refused, even before its setup has a direction" with scenarios {
-  text = """
-    control 1 1000 1000 100
-    control 2 1100 1000 100
+  text = monuments + """
     setup A on 1 height 1.5 target 1.5
     struck shot 10 90-00-00 90-00-00 50
     backsight 2 0-00-00
@@ -646,35 +589,27 @@ test "a struck shot isn't refused, even before its setup has a direction" with s
 }
 
 test "a struck shot leaves no point to check" with scenarios {
-  text = """
-    control 1 1000 1000 100
-    control 2 1100 1000 100
-    tolerance 0.010 0.010
-    setup A on 1 height 1.5 target 1.5
-    backsight 2 0-00-00
+  text = facing_north_with("tolerance 0.010 0.010") + """
     struck shot 10 90-00-00 90-00-00 48
     shot 11 180-00-00 90-00-00 25
     check 10 90-00-00 90-00-00 48
 
     """
 
-  with_book(text, () => {
-    expect run_command("points book") == CommandResult {
-      exit_code: 1,
-      stderr: """
-        line 6: struck: the shot to point 10 from setup A
-        line 8: refused: the check names point 10, which isn't known
+  rows = """
+    1,1000.000,1000.000,100.000,
+    2,1100.000,1000.000,100.000,
+    11,975.000,1000.000,100.000,
 
-        """,
-      stdout: """
-        point,north,east,elevation,description
-        1,1000.000,1000.000,100.000,
-        2,1100.000,1000.000,100.000,
-        11,975.000,1000.000,100.000,
+    """
 
-        """,
-    }
-  })
+  stderr = """
+    line 6: struck: the shot to point 10 from setup A
+    line 8: refused: the check names point 10, which isn't known
+
+    """
+
+  expect_points(text, rows, stderr)
 }
 
 // A second nail is shot as point 10 and struck, and the crew may have stood on either.
@@ -691,8 +626,7 @@ const two_nails = """
   """
 
 test "a struck shot on a taken number raises a doubt, until it's settled" with scenarios {
-  stdout = """
-    point,north,east,elevation,description
+  rows = """
     1,1000.000,1000.000,100.000,
     10,1000.000,1050.000,100.000,nail
     20,1000.000,1080.000,100.000,corner
@@ -705,17 +639,12 @@ test "a struck shot on a taken number raises a doubt, until it's settled" with s
     "line 9: corrected: setup B, which recomputes point 20; the largest move is 0.000, at point 20"
 
   (correction, exit_code, notice) = each(("", u8(1), doubt), ("correct B on 10", u8(0), settled))
-  with_book(two_nails + correction, () => {
-    expect run_command("points book")
-      == CommandResult { exit_code, stdout, stderr: "{struck_notice}{notice}\n" }
-  })
+  expect_points(two_nails + correction, rows, "{struck_notice}{notice}\n", exit_code)
 }
 
 test "a struck check stops the run" with scenarios {
-  with_book(facing_north + "tolerance 0.010 0.010\nstruck check 2 0-00-00 90-00-00 100\n", () => {
-    expect run_command(each("points book", "compare book"))
-      == CommandResult { exit_code: 2, stderr: "stood: line 6: only a shot can be struck\n" }
-  })
+  text = facing_north + "tolerance 0.010 0.010\nstruck check 2 0-00-00 90-00-00 100\n"
+  expect_unreadable(text, "line 6: only a shot can be struck")
 }
 
 test "a struck shot that isn't taken again is listed, with what rests on it" with scenarios {
