@@ -15,6 +15,17 @@ pub const controls = "control 1 1000 1000 50\ncontrol 2 1100 1000 50\n"
 pub const first_setup =
   controls + "setup A on 1 height 1.5 target 2\nbacksight 2 0-00-00\nshot 3 90-00-00 90-00-00 100\n"
 
+// Lines 1 and 2. These are like `controls`, but higher.
+pub const monuments = "control 1 1000 1000 100\ncontrol 2 1100 1000 100\n"
+
+const setup_a = "setup A on 1 height 1.5 target 1.5\nbacksight 2 0-00-00\n"
+
+// Lines 1 to 4.
+pub const facing_north = monuments + setup_a
+
+// Lines 1 to 5, of which this is line 3.
+pub fn facing_north_with(line: Str) -> Text { "{monuments}{line}\n{setup_a}" }
+
 pub fn shown(position: Position?) -> Text {
   some(placed) = position else return "nowhere"
   elevation = placed.elevation.map(format_length) else "?"
