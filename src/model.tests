@@ -53,7 +53,7 @@ data Memory {
 data Write { number: Int, line: Int, place: Place, origin: Origin, memory: Memory }
 
 // A check that wasn't refused.
-data Tie { line: Int, setup: Int, sight: Sight, limits: Limits }
+data Check { line: Int, setup: Int, sight: Sight, limits: Limits }
 
 type Model {
   // If a shot falls on one of these lines, it's struck.
@@ -73,7 +73,7 @@ type Model {
   corrected_lines: List<Int> = [],
   largest_moves: List<F64?> = [],
   limits: Limits? = none,
-  ties: List<Tie> = [],
+  checks: List<Check> = [],
   // Each struck shot's notice, by its line.
   struck: Map<Int, Text> = Map(),
   // The old module.
@@ -197,14 +197,14 @@ fn Model.tolerate(edit self, limits: Limits) {
   @limits = limits
 }
 
-fn Model.tie_in(edit self, sight: Sight) {
+fn Model.check(edit self, sight: Sight) {
   limits = @limits else panic("every book begins with a tolerance")
   @lines.push("check {sight_words(sight)}")
   setup = @stands.size - 1
   if @stands[setup].values.aim is none or not @knows(sight.number) {
     @refused_lines.push(@lines.size)
   } else {
-    @ties.push(Tie { line: @lines.size, setup, sight, limits })
+    @checks.push(Check { line: @lines.size, setup, sight, limits })
   }
 }
 
@@ -325,7 +325,7 @@ fn modelled(actions: [Action], strikes: Set<Int> = Set()) -> Model {
       }
       :shot(sight) => model.shoot(sight)
       :tolerance(limits) => model.tolerate(limits)
-      :check(sight) => model.tie_in(sight)
+      :check(sight) => model.check(sight)
       :correct(setup, station, height, target, aim) => {
         model.correct(Int(setup) % model.stands.size, station, height, target, aim)
       }
@@ -518,12 +518,12 @@ fn Model.name_of(self, at: Int) -> Text {
 }
 
 // As the report words them, with each fault once. An overwritten point's are those that it had
-// then, and it may also have passed on those of a `slight` respect, where it's barely off.
-fn Model.causes(self, write: Write, slight: [Respect] = []) -> List<Text> {
+// then, and it may also have passed on those of a respect in which it's `barely_off`.
+fn Model.causes(self, write: Write, barely_off: [Respect] = []) -> List<Text> {
   is_established = @established_on.get(write.number) is some(line) and line <= write.line
   now = if is_established { @place(write.number) } else { none }
   moved = Respect.all.filter(respect => {
-    is_off(write.place, now, respect, by: if slight.has(respect) { rounding } else { 0.00025 })
+    is_off(write.place, now, respect, by: if barely_off.has(respect) { rounding } else { 0.00025 })
   })
 
   blames = moved.flat_map(respect => @blames(write, respect)).sorted_by(nearness)
@@ -562,11 +562,11 @@ fn Model.way_back(self, number: Int) -> List<(Int, Int)> {
 }
 
 // Where each leg of a check's route ends, and the setup that observed it.
-fn Model.route(self, tie: Tie) -> List<(Place?, Int)> {
-  (one, other) = (@way_back(tie.sight.number), @way_back(@stands[tie.setup].values.station))
+fn Model.route(self, check: Check) -> List<(Place?, Int)> {
+  (one, other) = (@way_back(check.sight.number), @way_back(@stands[check.setup].values.station))
   apart = (one + other).filter(leg => not (one.has(leg) and other.has(leg)))
   apart.map(((number, setup)) => (@place(number), setup))
-    + [(@locate(:seen(tie.setup, tie.sight)), tie.setup)]
+    + [(@locate(:seen(check.setup, check.sight)), check.setup)]
 }
 
 fn plan_distance(from: Place?, to: Place?) -> F64 {
@@ -582,33 +582,33 @@ fn printed(length: F64, plus: Str = "") -> Text {
 }
 
 // `nudge` decides a ratio that's an exact half.
-fn Model.tie_notice(self, tie: Tie, nudge: F64 = 0.0) -> Text {
-  number = tie.sight.number
-  (some(known), some(seen)) = (@place(number), @locate(:seen(tie.setup, tie.sight)))
-    else return "held: setup S{tie.setup} can't check point {number}"
+fn Model.check_notice(self, check: Check, nudge: F64 = 0.0) -> Text {
+  number = check.sight.number
+  (some(known), some(seen)) = (@place(number), @locate(:seen(check.setup, check.sight)))
+    else return "held: setup S{check.setup} can't check point {number}"
 
-  over = @route(tie).sum(((end, setup)) => plan_distance(@station(setup), end))
+  over = @route(check).sum(((end, setup)) => plan_distance(@station(setup), end))
   miss = plan_distance(known, seen)
-  allowed = F64(tie.limits.plan * 10) + F64(tie.limits.growth else 0) * over / 10.0
+  allowed = F64(check.limits.plan * 10) + F64(check.limits.growth else 0) * over / 10.0
   var passes = thousandths(miss) <= thousandths(allowed), up = "no elevation"
   if (known.elevation, seen.elevation) is (some(low), some(high)) {
     up = "up {printed(high - low, "+")}"
-    if thousandths(high - low).abs() > tie.limits.elevation * 1000 { passes = false }
+    if thousandths(high - low).abs() > check.limits.elevation * 1000 { passes = false }
   }
 
   (north, east) = (printed(seen.north - known.north, "+"), printed(seen.east - known.east, "+"))
-  var text = "point {number} from setup S{tie.setup} misses by {printed(miss)} on the plan"
+  var text = "point {number} from setup S{check.setup} misses by {printed(miss)} on the plan"
   text += " (north {north}, east {east}, {up}) over {printed(over)}"
   if thousandths(miss) > 0 { text += ", 1:{(over / miss + nudge).round()}" }
   if passes { return "checked: {text}" }
-  "failed: {text}; allowed {printed(allowed)} on the plan and {tie.limits.elevation}.000 in elevation"
+  "failed: {text}; allowed {printed(allowed)} on the plan and {check.limits.elevation}.000 in elevation"
 }
 
 // Why a setup that isn't held is suspect, if it is.
 fn Model.suspicion(self, setup: Int) -> Text? {
-  for tie in @ties {
-    if @tie_notice(tie).starts_with("failed") and @route(tie).any(leg => leg.1 == setup) {
-      return "is on the route of the failed check on line {tie.line}"
+  for check in @checks {
+    if @check_notice(check).starts_with("failed") and @route(check).any(leg => leg.1 == setup) {
+      return "is on the route of the failed check on line {check.line}"
     }
   }
 
@@ -668,18 +668,18 @@ fn Model.setup_notices(self, setup: Int) -> List<Told> {
   told
 }
 
-fn check_notices(model: Model, replay: Replay) {
+fn expect_notices(model: Model, replay: Replay) {
   var expected = List<Told>()
   for line in model.refused_lines { expected.push((line, true, "refused")) }
   for line in model.corrected_lines { expected.push((line, false, "corrected")) }
   for line, text in model.struck { expected.push((line, false, text)) }
   for setup in 0..model.stands.size { expected += model.setup_notices(setup) }
   noticed = notices.list(replay)
-  for tie in model.ties {
-    texts = [-1e-6, 1e-6].map(nudge => model.tie_notice(tie, nudge))
-    expect noticed.any(notice => notice.line == tie.line and texts.has(notice.text))
+  for check in model.checks {
+    texts = [-1e-6, 1e-6].map(nudge => model.check_notice(check, nudge))
+    expect noticed.any(notice => notice.line == check.line and texts.has(notice.text))
     kind = texts[0].cut(':').0
-    expected.push((tie.line, kind != "checked", kind))
+    expected.push((check.line, kind != "checked", kind))
   }
 
   found = noticed.map(notice => {
@@ -700,7 +700,7 @@ fn is_near(found: F64?, expected: F64?, tolerance: F64) -> Bool {
   (a - b).abs() <= tolerance
 }
 
-fn check_csv(model: Model, csv: Str) {
+fn expect_csv(model: Model, csv: Str) {
   placed = model.origins.keys().sorted().filter_map(number => (number, try model.place(number)))
   rows = csv.lines()[1..]
   expect rows.size == placed.size
@@ -714,7 +714,7 @@ fn check_csv(model: Model, csv: Str) {
   }
 }
 
-fn check(actions: [Action], strikes: Set<Int> = Set()) {
+fn expect_agreement(actions: [Action], strikes: Set<Int> = Set()) {
   model = modelled(actions, strikes)
   text = model.lines.join("\n")
   replay = replay_of(text)
@@ -723,8 +723,8 @@ fn check(actions: [Action], strikes: Set<Int> = Set()) {
     == model.recomputed
 
   csv = coordinates.to_csv(replay.survey)
-  check_notices(model, replay)
-  check_csv(model, csv)
+  expect_notices(model, replay)
+  expect_csv(model, csv)
 
   // Whatever the rules for notices, an empty elevation never passes in silence.
   if csv.lines().any(row => row.split(',').get(3) == "") {
@@ -774,11 +774,11 @@ fn check(actions: [Action], strikes: Set<Int> = Set()) {
     texts = compared.describe(causes)
     choices: List<List<Respect>> = [[], [:plan], [:elevation], [:plan, :elevation]]
     expect write.number == stored.number
-    expect choices.any(slight => texts.sorted() == model.causes(write, slight).sorted())
+    expect choices.any(barely_off => texts.sorted() == model.causes(write, barely_off).sorted())
   }
 }
 
-test "any book agrees with the model" (actions: List<Action>) { check(actions) }
+test "any book agrees with the model" (actions: List<Action>) { expect_agreement(actions) }
 
 // Most generated setups are held, so this builds a traverse that's sound until it's disturbed.
 test "a disturbed traverse agrees with the model" (
@@ -792,7 +792,7 @@ test "a disturbed traverse agrees with the model" (
     if disturbance is some(action) { actions.push(action) }
   }
 
-  check(actions + last)
+  expect_agreement(actions + last)
 }
 
 // Generated values seldom make two faults meet, cancel or come to the right value. So these books
@@ -856,7 +856,7 @@ fn crowded_book(edit rng: Rng) -> List<Action> {
 test "a crowded traverse agrees with the model" (seed: u64) {
   set_time_limit(120s)
   var rng = random.new(seed)
-  for _ in 0..20 { check(crowded_book(edit rng)) }
+  for _ in 0..20 { expect_agreement(crowded_book(edit rng)) }
 }
 
 // All that the two commands print, a line at a time.
@@ -895,7 +895,7 @@ fn any_strikes(edit rng: Rng, actions: [Action]) -> Set<Int> {
 
 test "any book with struck shots agrees with the model" (actions: List<Action>, seed: u64) {
   var rng = random.new(seed)
-  check(actions, any_strikes(edit rng, actions))
+  expect_agreement(actions, any_strikes(edit rng, actions))
 }
 
 test "a crowded traverse with struck shots agrees with the model" (seed: u64) {
@@ -903,7 +903,7 @@ test "a crowded traverse with struck shots agrees with the model" (seed: u64) {
   var rng = random.new(seed)
   for _ in 0..10 {
     actions = crowded_book(edit rng)
-    check(actions, any_strikes(edit rng, actions))
+    expect_agreement(actions, any_strikes(edit rng, actions))
   }
 }
 

@@ -27,7 +27,7 @@ fn format_points(numbers: [PointNumber]) -> Text {
   "{if numbers.size == 1 { "point" } else { "points" }} {listed.join(", ")}"
 }
 
-// A reused number is often a check shot, so this says by how much it misses.
+// The miss tells the reader whether the line meant the same mark or another one.
 fn describe_reuse(survey: Survey, number: PointNumber, attempt: Position?) -> Text {
   text = "point {number} is already taken by line {survey.points[number].line}, which stands"
   (some(established), some(other)) = (survey.position(number), attempt) else return text

@@ -30,7 +30,7 @@ test "a reused number says how far it misses" {
   ]
 }
 
-test "a check shot is measured after all corrections" {
+test "the miss of a reused number is measured after all corrections" {
   expect notices_after(["shot 2 0-00-00 90-00-00 100", "correct A target 1.5"]) == [
     "line 6: refused: point 2 is already taken by line 2, which stands; this line puts it 0.000 away",
     "line 7: corrected: setup A, which recomputes point 3; the largest move is 0.500, at point 3",

@@ -1,5 +1,5 @@
 #!/bin/sh
-# Each of 100,000 setups stands on the last one's shot, has no target height, and checks into
+# Each of 100,000 setups stands on the last one's shot, has no target height, and shoots
 # point 0 again. The first one's station was reused.
 set -eu
 
