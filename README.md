@@ -148,7 +148,7 @@ The comparison and the exit code:
 
 Besides those gaps: reading the book, all of the C code, following the old module, the causes, the entries of overwritten points, the order of the notices, and the other rules for the exit code. Those include giving 1 for a held setup or a listed point, and 0 when all is well, even with a notice of a struck shot or a missing height.
 
-- Generated books are compared with a model that has its own trigonometry (src/model.tests), for coordinates, the CSV, refusals, recomputed points, which lines get a notice, which points are listed and their distances. Each point's causes, and the notices of struck shots, checks that aren't refused, doubtful and suspect setups and missing heights, have to be the model's, word for word, with none added or missing. With their checks and tolerances taken out, those books have to give the same coordinates, moves, causes and other notices.
+- Generated books are compared with a model that has its own trigonometry (src/model/), for coordinates, the CSV, refusals, recomputed points, which lines get a notice, which points are listed and their distances. Each point's causes, and the notices of struck shots, checks that aren't refused, doubtful and suspect setups and missing heights, have to be the model's, word for word, with none added or missing. With their checks and tolerances taken out, those books have to give the same coordinates, moves, causes and other notices.
 - Those books are also tried with some or all of their shots struck. The coordinates then have to be those of the book with those lines deleted, and the old module's positions those of the book with nothing struck. Each struck shot has to add one notice, and change no other apart from the doubts that any reuse raises.
 - That model follows the rules for causes in NOTES.md. So src/moves.tests also plants one mistake of each kind in a sound traverse, and expects it to be the only cause of every move, among decoys that move nothing and beside an unrelated job. With no mistake, the coordinates have to be the old module's exactly.
 - src/causes.tests reads the printed report. Every "carried through" has to lead to an entry with that fault, even after points are shot again. A book has to keep its causes when it's moved to large coordinates, or given a leftover that changes nothing. A line that overwrites any point of a traverse has to be a cause of every move.

@@ -2,7 +2,7 @@
 // have the same ones. None of this needs a rule for tracing.
 import random
 import ./helpers { Compared, replay_of }
-import ./model { struck_book }
+import ./model/drawn_books { struck_book }
 import ./report
 
 // Each entry's causes, by what a cause would call it: "point 11" or "point 11 of line 10".

@@ -1,26 +1,20 @@
-// Compares generated field books with a slow model, which has its own trigonometry and works each
-// point out afresh from the corrected setups, and its causes from a full history. It shares no code
-// with the program.
-import random { Rng }
-import ./coordinates
-import ./helpers { Compared, old_positions, replay_of }
-import ./notices { Notice }
-import ./replay { Replay }
-import ./report
+// A slow model of the program, which writes a field book from a list of actions and follows it as
+// it goes. It has its own trigonometry, and works each point out afresh from the corrected setups,
+// and its causes from a full history. It must share no code with the program.
 
 // With so few numbers, they're often reused or unknown. Points 0 and 1 begin as control.
-type Number = Int where 0 <= it <= 7
-type Small = Int where 1 <= it <= 3
-type Angle = Int where 0 <= it < 360
+pub type Number = Int where 0 <= it <= 7
+pub type Small = Int where 1 <= it <= 3
+pub type Angle = Int where 0 <= it < 360
 
-type Aim = backsight(Number, Angle) | azimuth(Angle, Angle)
-data Sight { number: Number, circle: Angle, tilt: Small, length: Small, target: Small? }
-data Values { station: Number, height: Small?, target: Small?, aim: Aim? }
+pub type Aim = backsight(Number, Angle) | azimuth(Angle, Angle)
+pub data Sight { number: Number, circle: Angle, tilt: Small, length: Small, target: Small? }
+pub data Values { station: Number, height: Small?, target: Small?, aim: Aim? }
 
 // In tens, units and tenths of the route, so that a check drawn at random often passes.
-data Limits { plan: Number, elevation: Number, growth: Small? }
+pub data Limits { plan: Number, elevation: Number, growth: Small? }
 
-type Action =
+pub type Action =
   | control(Number, spot: Small, level: Small)
   | setup(Values, early: Sight?, first: Sight)
   | shot(Sight)
@@ -28,7 +22,7 @@ type Action =
   | tolerance(Limits)
   | check(Sight)
 
-data Place { north: F64, east: F64, elevation: F64? }
+pub data Place { north: F64, east: F64, elevation: F64? }
 type Origin = known(Place) | seen(setup: Int, Sight)
 
 // A point that was unknown when a setup named it stays unknown to that setup.
@@ -50,12 +44,12 @@ data Memory {
 }
 
 // One time that the old module stored a point, and what it remembered then.
-data Write { number: Int, line: Int, place: Place, origin: Origin, memory: Memory }
+pub data Write { number: Int, line: Int, place: Place, origin: Origin, memory: Memory }
 
 // A check that wasn't refused.
-data Check { line: Int, setup: Int, sight: Sight, limits: Limits }
+pub data Check { line: Int, setup: Int, sight: Sight, limits: Limits }
 
-type Model {
+pub data Model {
   // If a shot falls on one of these lines, it's struck.
   strikes: Set<Int>,
   lines: List<Text> = [],
@@ -117,7 +111,7 @@ fn backsight_of(aim: Aim?) -> Int? {
   if aim is some(:backsight(number, _)) { number } else { none }
 }
 
-fn Model.place(self, number: Int) -> Place? { @locate(try @origins.get(number)) }
+pub fn Model.place(self, number: Int) -> Place? { @locate(try @origins.get(number)) }
 
 fn Model.locate(self, origin: Origin) -> Place? {
   match origin {
@@ -310,7 +304,7 @@ fn Model.correct(
   @largest_moves.push(distances.max_by(length => length))
 }
 
-fn modelled(actions: [Action], strikes: Set<Int> = Set()) -> Model {
+pub fn modelled(actions: [Action], strikes: Set<Int> = Set()) -> Model {
   var model = Model { strikes }
   model.tolerate(Limits { plan: 3, elevation: 2, growth: 2 })
   model.control(0, 1, 1)
@@ -341,14 +335,14 @@ fn modelled(actions: [Action], strikes: Set<Int> = Set()) -> Model {
   model
 }
 
-fn distance(from: Place, to: Place) -> F64 {
+pub fn distance(from: Place, to: Place) -> F64 {
   rise = if (from.elevation, to.elevation) is (some(low), some(high)) { high - low } else { 0.0 }
   (to.north - from.north).hypot(to.east - from.east).hypot(rise)
 }
 
 // The causes follow NOTES.md. They're worked out from what the old module remembered at each write,
 // once for the plan and once for elevation, where the program carries both along together.
-type Respect = plan | elevation
+pub type Respect = plan | elevation
 
 // In order of nearness. A station or a backsight is given by its write.
 type Route = own | station(Int) | backsight(Int)
@@ -519,7 +513,7 @@ fn Model.name_of(self, at: Int) -> Text {
 
 // As the report words them, with each fault once. An overwritten point's are those that it had
 // then, and it may also have passed on those of a respect in which it's `barely_off`.
-fn Model.causes(self, write: Write, barely_off: [Respect] = []) -> List<Text> {
+pub fn Model.causes(self, write: Write, barely_off: [Respect] = []) -> List<Text> {
   is_established = @established_on.get(write.number) is some(line) and line <= write.line
   now = if is_established { @place(write.number) } else { none }
   moved = Respect.all.filter(respect => {
@@ -582,7 +576,7 @@ fn printed(length: F64, plus: Str = "") -> Text {
 }
 
 // `nudge` decides a ratio that's an exact half.
-fn Model.check_notice(self, check: Check, nudge: F64 = 0.0) -> Text {
+pub fn Model.check_notice(self, check: Check, nudge: F64 = 0.0) -> Text {
   number = check.sight.number
   (some(known), some(seen)) = (@place(number), @locate(:seen(check.setup, check.sight)))
     else return "held: setup S{check.setup} can't check point {number}"
@@ -637,9 +631,9 @@ fn listed(numbers: [Int]) -> Text {
 }
 
 // A notice's line, whether it's a problem, and its text or just the first word of that.
-type Told = (Int, Bool, Text)
+pub type Told = (Int, Bool, Text)
 
-fn Model.setup_notices(self, setup: Int) -> List<Told> {
+pub fn Model.setup_notices(self, setup: Int) -> List<Told> {
   own = @origins.keys().filter(number => @origins[number] is :seen(from, _) and from == setup)
   if own.is_empty() { return [] }
   line = @setup_lines[setup]
@@ -666,284 +660,4 @@ fn Model.setup_notices(self, setup: Int) -> List<Told> {
   }
 
   told
-}
-
-fn expect_notices(model: Model, replay: Replay) {
-  var expected = List<Told>()
-  for line in model.refused_lines { expected.push((line, true, "refused")) }
-  for line in model.corrected_lines { expected.push((line, false, "corrected")) }
-  for line, text in model.struck { expected.push((line, false, text)) }
-  for setup in 0..model.stands.size { expected += model.setup_notices(setup) }
-  noticed = notices.list(replay)
-  for check in model.checks {
-    texts = [-1e-6, 1e-6].map(nudge => model.check_notice(check, nudge))
-    expect noticed.any(notice => notice.line == check.line and texts.has(notice.text))
-    kind = texts[0].cut(':').0
-    expected.push((check.line, kind != "checked", kind))
-  }
-
-  found = noticed.map(notice => {
-    kind = notice.text.cut(':').0
-    is_whole = kind is not "refused" | "corrected" | "held" | "checked" | "failed"
-    text: Text = if is_whole { notice.text } else { kind }
-    (notice.line, notice.is_problem, text)
-  })
-
-  expect found == expected.sorted_by(told => told.0)
-  for at, corrected in replay.corrected {
-    expect is_near(corrected.furthest?.1, model.largest_moves[at], 1e-6)
-  }
-}
-
-fn is_near(found: F64?, expected: F64?, tolerance: F64) -> Bool {
-  (some(a), some(b)) = (found, expected) else return found is none and expected is none
-  (a - b).abs() <= tolerance
-}
-
-fn expect_csv(model: Model, csv: Str) {
-  placed = model.origins.keys().sorted().filter_map(number => (number, try model.place(number)))
-  rows = csv.lines()[1..]
-  expect rows.size == placed.size
-  for at, (number, place) in placed {
-    cells = rows[at].split(',').list()
-    expect cells[0].to_int() == number
-    for column, length in [some(place.north), some(place.east), place.elevation] {
-      // It's rounded to thousandths.
-      expect is_near(cells[column + 1].to_float(), length, 0.000501)
-    }
-  }
-}
-
-fn expect_agreement(actions: [Action], strikes: Set<Int> = Set()) {
-  model = modelled(actions, strikes)
-  text = model.lines.join("\n")
-  replay = replay_of(text)
-  expect replay.refused.map(refused => refused.line.number) == model.refused_lines
-  expect replay.corrected.map(each_one => each_one.recomputed.map(number => Int(number)))
-    == model.recomputed
-
-  csv = coordinates.to_csv(replay.survey)
-  expect_notices(model, replay)
-  expect_csv(model, csv)
-
-  // Whatever the rules for notices, an empty elevation never passes in silence.
-  if csv.lines().any(row => row.split(',').get(3) == "") {
-    expect notices.list(replay).any(notice => notice.text.starts_with("missing"))
-  }
-
-  compared = Compared.of(text)
-  comparison = compared.comparison
-  expect comparison.point_count == model.last_writes.size
-  numbers = comparison.moves.map(move => move.number)
-  expect numbers == Set.of(numbers).keys().sorted()
-  for number, at in model.last_writes {
-    was = model.writes[at].place
-    (expected, found) = (model.place(number), replay.survey.position(number))
-    expect (found is none) == (expected is none)
-    if (expected, found) is (some(place), some(position)) {
-      expect (position.elevation is none) == (place.elevation is none)
-      actual = Place { north: position.north, east: position.east, elevation: position.elevation }
-      expect distance(place, actual) < 1e-6
-    }
-
-    agrees =
-      expected is some(place) and place.elevation is not none and distance(was, place) < 0.0005
-    listed = comparison.moves.first_where(move => move.number == number)
-    expect (listed is none) == agrees
-    move = listed else continue
-    expect not move.causes.is_empty()
-    causes = compared.describe(move.causes)
-    expect causes.sorted() == model.causes(model.writes[at]).sorted()
-    expect move.causes.map(cause => cause.through is not none).is_sorted()
-    match move.change {
-      :refused | :struck => {
-        expect not model.origins.has(number)
-        expect (move.change is :struck) == model.struck.has(model.writes[at].line)
-      }
-      :held => expect model.origins.has(number) and expected is none
-      :moved(shift) | :lost_elevation(shift) => {
-        expect expected is some(place) and shift.distance().is_near(distance(was, place), 1e-6)
-        expect (move.change is :moved(_)) == (expected?.elevation is not none)
-      }
-    }
-  }
-
-  expect comparison.overwritten.keys().map(stored => stored.line).is_sorted()
-  for stored, causes in comparison.overwritten {
-    write = model.writes.first_where(write => write.line == stored.line) else panic("it's stored")
-    texts = compared.describe(causes)
-    choices: List<List<Respect>> = [[], [:plan], [:elevation], [:plan, :elevation]]
-    expect write.number == stored.number
-    expect choices.any(barely_off => texts.sorted() == model.causes(write, barely_off).sorted())
-  }
-}
-
-test "any book agrees with the model" (actions: List<Action>) { expect_agreement(actions) }
-
-// Most generated setups are held, so this builds a traverse that's sound until it's disturbed.
-test "a disturbed traverse agrees with the model" (
-  legs: [(Sight, Action?); 5],
-  last: List<Action>,
-) {
-  var actions = List<Action>()
-  for index, (sight, disturbance) in legs {
-    values = Values { station: index + 1, height: 1, target: 2, aim: :backsight(index, 0) }
-    actions.push(:setup(values, none, Sight { ..sight, number: index + 2 }))
-    if disturbance is some(action) { actions.push(action) }
-  }
-
-  expect_agreement(actions + last)
-}
-
-// Generated values seldom make two faults meet, cancel or come to the right value. So these books
-// are drawn from a few values, and each setup mostly stands on the shot before.
-fn pick<T: Copy>(edit rng: Rng, choices: [T]) -> T { choices[rng.below(choices.size)] }
-
-fn mostly<T: Copy>(edit rng: Rng, usual: T, odd: T) -> T {
-  if rng.below(5) == 0 { odd } else { usual }
-}
-
-fn any_height(edit rng: Rng) -> Small? { pick<Small?>(edit rng, [none, 1, 2, 3]) }
-
-fn any_aim(edit rng: Rng, below: Int) -> Aim {
-  (number, circle) = (rng.below(below), pick(edit rng, [0, 0, 90]))
-  pick<Aim>(edit rng, [:backsight(number, circle), :azimuth(circle, circle), :azimuth(270, circle)])
-}
-
-fn any_sight(edit rng: Rng, number: Number) -> Sight {
-  (circle, target) = (pick(edit rng, [0, 90, 200]), any_height(edit rng))
-  Sight { number, circle, tilt: 1, length: 1, target: mostly(edit rng, none, target) }
-}
-
-fn crowded_book(edit rng: Rng) -> List<Action> {
-  var actions: List<Action> = [:shot(any_sight(edit rng, 2))]
-  for station in 2..7 {
-    usual = Values { station, height: 1, target: 2, aim: any_aim(edit rng, below: station) }
-    odd = pick(edit rng, [
-      Values { ..usual, station: rng.below(8) },
-      Values { ..usual, height: none },
-      Values { ..usual, target: none },
-      Values { ..usual, aim: none },
-      Values { ..usual, aim: :backsight(rng.below(8), 0) },
-    ])
-
-    stray = any_sight(edit rng, rng.below(8))
-    early = mostly<Sight?>(edit rng, none, stray)
-    actions.push(:setup(mostly(edit rng, usual, odd), early, any_sight(edit rng, station + 1)))
-    for _ in 0..rng.below(4) {
-      setup = u8(rng.below(station))
-      actions.push(pick<Action>(edit rng, [
-        :control(rng.below(8), 1 + rng.below(2), 1 + rng.below(2)),
-        :shot(any_sight(edit rng, rng.below(8))),
-        :correct(setup, rng.below(8), none, none, none),
-        :correct(setup, none, any_height(edit rng), any_height(edit rng), none),
-        :correct(setup, none, none, none, any_aim(edit rng, below: 8)),
-      ]))
-    }
-
-    for _ in 0..rng.below(3) {
-      limits = Limits { plan: rng.below(8), elevation: rng.below(8), growth: any_height(edit rng) }
-      number = rng.below(station + 2)
-      actions.push(
-        mostly<Action>(edit rng, :check(any_sight(edit rng, number)), :tolerance(limits))
-      )
-    }
-  }
-
-  actions
-}
-
-test "a crowded traverse agrees with the model" (seed: u64) {
-  set_time_limit(120s)
-  var rng = random.new(seed)
-  for _ in 0..20 { expect_agreement(crowded_book(edit rng)) }
-}
-
-// All that the two commands print, a line at a time.
-fn outputs(text: Str) -> List<Text> {
-  Compared { survey, comparison } = Compared.of(text)
-  notices.list(replay_of(text)).map(notice => notice.shown())
-    + [report.format(survey, comparison, []), coordinates.to_csv(survey)]
-}
-
-test "checks and tolerances add their own notices, and change nothing else" (seed: u64) {
-  set_time_limit(120s)
-  var rng = random.new(seed)
-  lines = modelled(crowded_book(edit rng)).lines
-  without: List<Text> =
-    lines.map(line => if line.cut(' ').0 is "check" | "tolerance" { "" } else { line })
-  var rest = outputs(lines.join("\n")).filter(text => not text.contains(": suspect: "))
-  for index, line in lines {
-    if not line.starts_with("check") { continue }
-    at = rest.find_where(text => text.starts_with("line {index + 1}: "))
-    _ = rest.remove(at else panic("a check has no notice"))
-  }
-
-  expect rest == outputs(without.join("\n"))
-}
-
-// A book has from a quarter to all of its shots struck.
-fn any_strikes(edit rng: Rng, actions: [Action]) -> Set<Int> {
-  one_in = pick(edit rng, [1, 2, 3, 3, 4, 4])
-  var strikes = Set<Int>()
-  for line in 1..=modelled(actions).lines.size {
-    if rng.below(one_in) == 0 { _ = strikes.add(line) }
-  }
-
-  strikes
-}
-
-test "any book with struck shots agrees with the model" (actions: List<Action>, seed: u64) {
-  var rng = random.new(seed)
-  expect_agreement(actions, any_strikes(edit rng, actions))
-}
-
-test "a crowded traverse with struck shots agrees with the model" (seed: u64) {
-  set_time_limit(120s)
-  var rng = random.new(seed)
-  for _ in 0..10 {
-    actions = crowded_book(edit rng)
-    expect_agreement(actions, any_strikes(edit rng, actions))
-  }
-}
-
-pub fn struck_book(seed: u64) -> List<Text> {
-  var rng = random.new(seed)
-  actions = crowded_book(edit rng)
-  modelled(actions, any_strikes(edit rng, actions)).lines
-}
-
-test "deleting the struck lines changes no coordinate" (seed: u64) {
-  lines = struck_book(seed)
-  without = lines.filter(line => not line.starts_with("struck"))
-  expect coordinates.to_csv(replay_of(lines.join("\n")).survey)
-    == coordinates.to_csv(replay_of(without.join("\n")).survey)
-}
-
-fn is_doubt(notice: Notice) -> Bool { notice.text.starts_with("doubtful") }
-
-test "a struck shot adds one notice, which isn't a problem, and changes only doubts" (seed: u64) {
-  lines = struck_book(seed)
-  replay = replay_of(lines.join("\n"))
-  var rest = notices.list(replay), blanked = copy lines, as_reuses = copy lines
-  for index, line in lines {
-    if not line.starts_with("struck") { continue }
-    blanked[index] = ""
-    at = rest.find_where(notice => notice.line == index + 1) else panic("it has no notice")
-    expect not rest.remove(at).is_problem
-  }
-
-  for struck in replay.struck {
-    is_taken = replay.survey.points.get(struck.number) is some(point) and point.line < struck.line
-    as_reuses[struck.line - 1] = if is_taken { "control {struck.number} 0 0 0" } else { "" }
-  }
-
-  expect rest.filter(is_doubt) == notices.list(replay_of(as_reuses.join("\n"))).filter(is_doubt)
-  expect rest.filter(notice => not is_doubt(notice))
-    == notices.list(replay_of(blanked.join("\n"))).filter(notice => not is_doubt(notice))
-}
-
-test "striking shots changes none of the old module's positions" (seed: u64) {
-  text = struck_book(seed).join("\n")
-  expect old_positions(text) == old_positions(text.replace("struck ", ""))
 }
