@@ -150,8 +150,8 @@ Besides those gaps: reading the book, all of the C code, following the old modul
 
 - Generated books are compared with a model that has its own trigonometry (src/model/), for coordinates, the CSV, refusals, recomputed points, which lines get a notice, which points are listed and their distances. Each point's causes, and the notices of struck shots, checks that aren't refused, doubtful and suspect setups and missing heights, have to be the model's, word for word, with none added or missing. With their checks and tolerances taken out, those books have to give the same coordinates, moves, causes and other notices.
 - Those books are also tried with some or all of their shots struck. The coordinates then have to be those of the book with those lines deleted, and the old module's positions those of the book with nothing struck. Each struck shot has to add one notice, and change no other apart from the doubts that any reuse raises.
-- That model follows the rules for causes in NOTES.md. So src/moves.tests also plants one mistake of each kind in a sound traverse, and expects it to be the only cause of every move, among decoys that move nothing and beside an unrelated job. With no mistake, the coordinates have to be the old module's exactly.
-- src/causes.tests reads the printed report. Every "carried through" has to lead to an entry with that fault, even after points are shot again. A book has to keep its causes when it's moved to large coordinates, or given a leftover that changes nothing. A line that overwrites any point of a traverse has to be a cause of every move.
+- That model follows the rules for causes in NOTES.md. So src/causes/planted_mistakes.tests also plants one mistake of each kind in a sound traverse, and expects it to be the only cause of every move, among decoys that move nothing and beside an unrelated job. With no mistake, the coordinates have to be the old module's exactly.
+- src/causes/ reads the printed report. Every "carried through" has to lead to an entry with that fault, even after points are shot again. A book has to keep its causes when it's moved to large coordinates, or given a leftover that changes nothing. A line that overwrites any point of a traverse has to be a cause of every move.
 - src/notices.tests books a day's work twice, once with no number reused, and expects each point that comes out elsewhere to be named in a notice, whether or not the reuses are struck.
 - src/suspects.tests books one leg of a traverse too long. If the closing check fails, it expects each point that comes out elsewhere to be named in a notice. src/routes.tests compares routes with those found leg by leg.
 

@@ -1,5 +1,6 @@
 // Plants one mistake in a sound traverse, so the right cause is known without any rule for tracing.
-import ./helpers { Compared, old_positions, replay_of }
+import ./entries { entries_of }
+import /src/helpers { Compared, old_positions, replay_of }
 
 type Turn = Int where 150 <= it <= 210
 type SetupIndex = Int where 1 <= it <= 4
@@ -147,4 +148,43 @@ test "a book with no mistake has the old module's coordinates, to the last bit" 
   (reduced, positions) = (replay_of(text).survey, old_positions(text))
   expect positions.size == 10
   for number, position in positions { expect reduced.position(number) == position }
+}
+
+type Overwrite = control | shot | struck_shot
+
+// From one leg of a straight traverse, a line overwrites any earlier point with any of the
+// traverse's, perhaps higher. So the next setup's backsight can land on its station.
+test "the one line that's wrong in a book is a cause of every move" (
+  leg: SetupIndex,
+  form: Overwrite,
+  is_higher: Bool,
+) {
+  for number in 0..=leg + 1 {
+    for onto in 0..=5 {
+      var lines: List<Text> = ["control 0 0 0 0", "control 1 10 0 0"], wrong_line = 0
+      for at in 1..=5 {
+        lines += [
+          "setup S{at} on {at} height 2 target 2",
+          "backsight {at - 1} {at}-00-00",
+          "shot {at + 1} {at + 180}-00-00 90-00-00 10",
+        ]
+
+        if at != leg { continue }
+        (circle, steps) = if onto < at { (at, at - onto) } else { (at + 180, onto - at) }
+        sight = if steps == 0 { "0-00-00 1" } else { "90-00-00 {steps * 10}" }
+        shot = "shot {number} {circle}-00-00 {sight}{if is_higher { " target 1" } else { "" }}"
+        lines.push(match form {
+          :control => "control {number} {onto * 10} 0 {if is_higher { 1 } else { 0 }}"
+          :shot => shot
+          :struck_shot => "struck {shot}"
+        })
+
+        wrong_line = lines.size
+      }
+
+      for _, causes in entries_of(lines) {
+        expect causes.any(cause => "{cause.cut(',').0} ".contains("line {wrong_line} "))
+      }
+    }
+  }
 }
