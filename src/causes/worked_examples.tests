@@ -257,6 +257,19 @@ test "a setup that named a struck shot is held for it, even if it's later taken 
     == ["5 struck shot: the old module stored line 6 as point 4, carried through point 4 of line 6"]
 }
 
+// The old module's point 5, from the struck shot, would give just the direction that's left over.
+test "a backsight that's entered late is only a correction if a direction was booked" {
+  (booked, cause) = each(
+    ("", "leftover direction: setup B used the one from line 4"),
+    ("backsight 99 0-00-00", "corrected direction: setup B used the one first booked"),
+  )
+
+  early: List<Text> = ["struck shot 5 0-00-00 90-00-00 10", setup_line("B", 1), booked, strike(4)]
+  late: List<Text> = ["control 5 1000 1010 50", "correct B {sight(5)}"]
+  expect causes_after(early + late)
+    == ["4 struck shot: the old module stored line 9 as point 4", "4 {cause}"]
+}
+
 test "a struck shot hides an earlier one, but not a reused number" {
   overwrite: List<Text> = [shoot(3), setup_line("B", 3), sight(1), strike(4)]
   on_4 = [setup_line("C", 4), sight(3), strike(5)]
@@ -272,6 +285,28 @@ test "a leftover target height that's the setup's own doesn't hide its correctio
     "3 corrected target height: setup A used the one first booked",
     "5 corrected target height: setup A used the one first booked",
   ]
+}
+
+test "a target height that's raised and put back doesn't hide a correction" with scenarios {
+  text = facing_north + """
+    shot 10 90-00-00 90-00-00 50 target 2.3
+    shot 11 180-00-00 90-00-00 20 target 1.5
+    shot 12 270-00-00 90-00-00 30
+    correct A target 1.8
+
+    """
+
+  expected = """
+    line 8: corrected: setup A, which recomputes points 10-12; the largest move is 0.300, at point 12
+
+    point 12 moves 0.300 (north +0.000, east +0.000, up -0.300)
+      corrected target height: setup A used the one first booked
+
+    Points that differ from the old module's: 1 of 5
+
+    """
+
+  expect_report(text, expected)
 }
 
 // Point 3 is turned, and may be shot again after the old module was left on it.
