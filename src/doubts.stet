@@ -13,8 +13,7 @@ pub data Doubt { role: Role, number: PointNumber, reused_on: Int? }
 type Reuse = (PointNumber, Int)
 
 fn reuse_of(number: PointNumber, line: Int, survey: Survey) -> Reuse? {
-  established = try survey.points.get(number)
-  if established.line < line { (number, line) } else { none }
+  if survey.has_point_before(number, line) { (number, line) } else { none }
 }
 
 // This goes by the line and not by its refusal, since a shot with no direction can reuse one too.

@@ -182,6 +182,11 @@ pub fn Survey.has_point_by(self, number: PointNumber, line: Int) -> Bool {
   @points.get(number) is some(point) and point.line <= line
 }
 
+// Whether the number was already taken, so that this line would be reusing it.
+pub fn Survey.has_point_before(self, number: PointNumber, line: Int) -> Bool {
+  @has_point_by(number, line - 1)
+}
+
 pub fn Survey.position_of(self, mark: Mark) -> Position? { source_position(mark.source, @setups) }
 
 // Every point that was established is still there, from the same line and in the same place.

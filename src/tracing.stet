@@ -243,7 +243,7 @@ fn Trace.store(edit self, survey: Survey, take entered: OldPoint, locate: fn() -
   var point = entered
   Stored { number, line } = point.stored
   cause = Cause(if point.is_struck { :struck(number, line) } else { :reused(number, line) })
-  if survey.points.get(number) is some(established) and established.line < line {
+  if survey.has_point_before(number, line) {
     miss = Gap.between(locate(), survey.position(number), @tolerance + @blur(point.position))
     point.causes = miss.filter([cause]) + point.causes
   } else if point.is_struck {
