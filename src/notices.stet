@@ -34,27 +34,24 @@ fn describe_reuse(survey: Survey, number: PointNumber, attempt: Position?) -> Te
   "{text}; this line puts it {format_length(Shift.between(established, other).distance())} away"
 }
 
+fn before_direction(setup: Setup) -> Text { "before setup {setup.name} had a reference direction" }
+
 fn describe_refusal(survey: Survey, refused: Refused) -> Text {
-  match (refused.refusal, refused.line.entry) {
-    (:no_direction, :shot(shot)) => {
-      setup = survey.setups[refused.setups_begun - 1]
-      "point {shot.number} was shot before setup {setup.name} had a reference direction"
-    }
-    (:no_direction, :check(check)) => {
-      setup = survey.setups[refused.setups_begun - 1]
-      "point {check.number} was checked before setup {setup.name} had a reference direction"
-    }
-    (:number_taken, :shot(shot)) => {
-      attempt = survey.setups[refused.setups_begun - 1].shots.locate(shot.observation)
-      describe_reuse(survey, shot.number, attempt)
-    }
-    (:number_taken, :control(control)) => describe_reuse(survey, control.number, control.position)
-    (:unknown_point(number), :check(_)) => "the check names point {number}, which isn't known"
-    (:unknown_point(number), _) => "the correction names point {number}, which isn't known"
-    (:later_point(number), _) =>
+  match (refused.refusal, refused.line.entry, refused.setup) {
+    (:no_direction, :shot(shot), some(setup)) =>
+      "point {shot.number} was shot {before_direction(survey.setups[setup])}"
+    (:no_direction, :check(check), some(setup)) =>
+      "point {check.number} was checked {before_direction(survey.setups[setup])}"
+    (:number_taken, :shot(shot), some(setup)) =>
+      describe_reuse(survey, shot.number, survey.setups[setup].shots.locate(shot.observation))
+    (:number_taken, :control(control), _) =>
+      describe_reuse(survey, control.number, control.position)
+    (:unknown_point(number), :check(_), _) => "the check names point {number}, which isn't known"
+    (:unknown_point(number), _, _) => "the correction names point {number}, which isn't known"
+    (:later_point(number), _, _) =>
       "the correction names point {number}, which isn't from an earlier setup"
-    (:no_direction | :number_taken, _) =>
-      panic("only a point or a check is refused for these reasons")
+    (:no_direction | :number_taken, _, _) =>
+      panic("only a control point, or a setup's shot or check, is refused for these reasons")
   }
 }
 

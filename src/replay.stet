@@ -4,8 +4,9 @@ import ./book { Check, Control, Correction, Direction, Line, Mistake, Shot }
 import ./measures { PointNumber, Shift }
 import ./survey { Refusal, Survey }
 
-// `setups_begun` counts the setups up to this line, so a shot belongs to the last of them.
-pub data Refused { line: Line, setups_begun: Size, refusal: Refusal }
+// Each of these records gives a setup by its index. A refused line's is the latest to have begun,
+// which a control point may not have.
+pub data Refused { line: Line, setup: Size?, refusal: Refusal }
 
 pub data Corrected {
   line: Int,
@@ -133,7 +134,7 @@ spec fn refuses(before: Replay, after: Replay, line: Line, refusal: Refusal) -> 
   after.refused.last() is some(record)
     and identical(after.refused, before.refused + [record])
     and identical(record.line, line)
-    and record.setups_begun == before.survey.setups.size
+    and record.setup == Size.of(before.survey.setups.size - 1)
     and record.refusal == refusal
     and identical(after.survey, before.survey)
     and identical(after.corrected, before.corrected)
@@ -186,7 +187,7 @@ fn Replay.enter(edit self, line: Line) {
   claim line.entry is :correction(_) or survey.keeps_points(old @survey, @survey)
 
   @apply(line) catch Refusal(refusal) {
-    @refused.push(Refused { line, setups_begun: @survey.setups.size, refusal })
+    @refused.push(Refused { line, setup: Size.of(@survey.setups.size - 1), refusal })
   }
 }
 
