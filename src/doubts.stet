@@ -2,9 +2,7 @@
 import ./book { Control, Line, Shot }
 import ./measures { PointNumber }
 import ./replay { Replay }
-import ./survey { Mark, Survey }
-
-pub type Role = station | backsight
+import ./survey { Mark, Role, Survey }
 
 // If no reuse counts against the point itself, it was shot from a doubtful setup.
 pub data Doubt { role: Role, number: PointNumber, reused_on: Int? }

@@ -4,7 +4,7 @@ import ./checks { Closure, Verdict }
 import ./doubts { Doubt }
 import ./measures { PointNumber, Position, Shift, format_length, round_length, signed }
 import ./replay { Corrected, Refused, Replay, Struck }
-import ./survey { Mark, Placement, Setup, Survey }
+import ./survey { Mark, Placement, Role, Setup, Survey }
 import ./suspects { Suspicion }
 import ./warnings { Warning }
 
@@ -84,27 +84,31 @@ fn describe_check(survey: Survey, verdict: Verdict) -> Text {
   "failed: {text}; allowed {plan} on the plan and {elevation} in elevation"
 }
 
-fn mark_trouble(survey: Survey, role: Str, mark: Mark) -> Text? {
-  if mark.source is none { return "its {role}, point {mark.number}, wasn't known" }
-  if survey.position(mark.number) is none { return "its {role}, point {mark.number}, is held" }
+fn describe_mark(role: Role, number: PointNumber, trouble: Str) -> Text {
+  "its {role.name}, point {number}, {trouble}"
+}
+
+fn mark_trouble(survey: Survey, role: Role, mark: Mark) -> Text? {
+  if mark.source is none { return describe_mark(role, mark.number, "wasn't known") }
+  if survey.position(mark.number) is none { return describe_mark(role, mark.number, "is held") }
   none
 }
 
 fn why_held(survey: Survey, placement: Placement) -> Text {
-  if mark_trouble(survey, "station", placement.station) is some(reason) { return reason }
+  if mark_trouble(survey, :station, placement.station) is some(reason) { return reason }
   backsight = placement.backsight() else panic("a placed station and an azimuth place any shot")
-  mark_trouble(survey, "backsight", backsight) else "its backsight is on its station"
+  mark_trouble(survey, :backsight, backsight) else "its backsight is on its station"
 }
 
 fn why_doubtful(doubt: Doubt) -> Text {
   reason = doubt.reused_on.map(line => "was reused on line {line}") else "is doubtful"
-  "its {doubt.role.name}, point {doubt.number}, {reason}"
+  describe_mark(doubt.role, doubt.number, reason)
 }
 
 fn why_suspect(suspicion: Suspicion) -> Text {
   match suspicion {
     :on_route(line) => "is on the route of the failed check on line {line}"
-    :inherited(role, number) => "its {role.name}, point {number}, is suspect"
+    :inherited(role, number) => describe_mark(role, number, "is suspect")
   }
 }
 

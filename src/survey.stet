@@ -12,6 +12,9 @@ pub data Point { line: Int, description: Text, source: Source }
 // `booked_on` is the crew's line that named it, or none if a correction did.
 pub data Mark { number: PointNumber, source: Source?, booked_on: Int? }
 
+// What a setup uses a mark for.
+pub type Role = station | backsight
+
 pub type Baseline = backsight(Mark) | azimuth(Degrees)
 pub data Reference { baseline: Baseline, circle: Degrees }
 

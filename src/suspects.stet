@@ -1,9 +1,8 @@
 // Finds the setups that a failed check calls into question, and those that rest on them.
 import ./checks { Verdict }
-import ./doubts { Role }
 import ./measures { PointNumber }
 import ./routes { Leg, leg_from, leg_to, station_of }
-import ./survey { Mark, Setup, Survey, depends }
+import ./survey { Mark, Role, Setup, Survey, depends }
 
 pub type Suspicion =
   | on_route(check_line: Int)
