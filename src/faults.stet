@@ -45,12 +45,12 @@ fn Fault.is_like(self, other: Fault) -> Bool {
 pub data Gap { in_plan: Bool, in_elevation: Bool }
 
 // What can't be measured counts as a gap.
-pub fn Gap.between(was: Position?, now: Position?, tolerance: F64) -> Gap {
+pub fn Gap.between(was: Position?, now: Position?, limit: F64) -> Gap {
   (some(from), some(to)) = (was, now) else return Gap { in_plan: true, in_elevation: true }
   shift = Shift.between(from, to)
   Gap {
-    in_plan: shift.north.hypot(shift.east) > tolerance,
-    in_elevation: shift.up.map(rise => rise.abs() > tolerance) else true,
+    in_plan: shift.north.hypot(shift.east) > limit,
+    in_elevation: shift.up.map(rise => rise.abs() > limit) else true,
   }
 }
 

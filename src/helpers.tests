@@ -50,6 +50,6 @@ pub fn Compared.describe(self, causes: [Cause]) -> List<Text> {
 
 // Where the old module has each point at the end of the book.
 pub fn old_positions(text: Str) -> Map<PointNumber, Position> {
-  points = tracing.old_points(book.parse(text), replay_of(text).survey, tolerance: 1e-8).last
+  points = tracing.old_points(book.parse(text), replay_of(text).survey, rounding: :usual).last
   Map.of_pairs(points.map((number, point) => (number, point.position)))
 }

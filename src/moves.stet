@@ -8,10 +8,6 @@ import ./tracing { OldPoint, OldPoints }
 // A shorter move would print as 0.000.
 const smallest_move = 0.0005
 
-// Two ways of working out one length or angle near the origin can differ by this much, with neither
-// at fault.
-const rounding = 1e-8
-
 // A shift is from the old module's position to the survey's.
 pub type Change = moved(Shift) | lost_elevation(Shift) | held | refused | struck
 
@@ -149,7 +145,7 @@ pub fn compare(lines: [Line], survey: Survey) -> Comparison {
     are_moves_of(result.moves, points.last, survey)
   }
 
-  points = tracing.old_points(lines, survey, rounding)
+  points = tracing.old_points(lines, survey, rounding: :usual)
   moves = moves_of(points.last, survey)
   if moves.all(move => not move.causes.is_empty()) {
     return Comparison.of(moves, points, exact: points, survey: survey)
@@ -157,7 +153,7 @@ pub fn compare(lines: [Line], survey: Survey) -> Comparison {
 
   // A very short backsight has magnified what passed for rounding. For the moves that are left with
   // no cause, and only for those, every difference counts.
-  exact = tracing.old_points(lines, survey, tolerance: 0.0)
+  exact = tracing.old_points(lines, survey, rounding: :exact)
   explained = moves.map(move => {
     if not move.causes.is_empty() { return move }
     Move { ..move, causes: causes_of(exact.last[move.number], survey.position(move.number)) }

@@ -4,6 +4,7 @@ import ./book { Direction, Line, SetupStart, Shot }
 import ./faults { Cause, Gap, Part, Stored }
 import ./measures { Length, PointNumber, Position, Shift }
 import ./old_module { OldModule, Step }
+import ./rounding { Azimuth, Rounding }
 import ./survey { Mark, Setup, Survey }
 import ./trigonometry { Aim, Frame }
 
@@ -22,13 +23,8 @@ pub data OldPoint {
 // The points that the old module has at the end of the book, and those that it had before.
 pub data OldPoints { last: Map<PointNumber, OldPoint>, overwritten: Map<Stored, OldPoint> }
 
-// The azimuth at which a circle reads zero, and how far rounded coordinates could have turned it.
-data Zero { azimuth: F64, slack: F64 }
-
 type Trace {
-  // Lengths or degrees that are within this of each other count as the same. Large coordinates add
-  // their `blur` to it.
-  tolerance: F64,
+  rounding: Rounding,
   points: Map<PointNumber, OldPoint> = Map(),
   overwritten: Map<Stored, OldPoint> = Map(),
   // The line that last set each of the old module's globals.
@@ -40,7 +36,7 @@ type Trace {
   station_causes: List<Cause> = [],
   direction_causes: List<Cause> = [],
   // Where that setup's circle really reads zero, if that's known.
-  zero: Zero? = none,
+  zero: Azimuth? = none,
   // The heights on its own line.
   booked_height: Length? = none,
   booked_target: Length? = none,
@@ -50,19 +46,10 @@ fn Trace.leftover(self, part: Part) -> Cause { Cause(:leftover(part, @setup, @se
 
 fn Trace.corrected(self, part: Part) -> Cause { Cause(:corrected(part, @setup)) }
 
-// A double holds a large coordinate less finely, so each million adds the tolerance again.
-fn Trace.blur(self, position: Position) -> F64 {
-  @tolerance * max(position.north.abs(), position.east.abs()) / 1e6
-}
-
-fn Trace.gap(self, was: Position, now: Position?) -> Gap {
-  Gap.between(was, now, @tolerance + @blur(was))
-}
-
 // The causes that a station or a backsight passes on. A backsight's elevation is never used.
 fn Trace.inherited(self, survey: Survey, mark: Mark, uses_elevation: Bool) -> List<Cause> {
   point = @points.get(mark.number) else panic("the old module used this point")
-  gap = @gap(point.position, survey.position_of(mark))
+  gap = @rounding.gap(point.position, survey.position_of(mark))
   used = Gap { ..gap, in_elevation: gap.in_elevation and uses_elevation }
   faults.passed_through(point.stored, used.filter(point.causes))
 }
@@ -79,24 +66,24 @@ fn is_as_booked(survey: Survey, mark: Mark, booked: PointNumber, line: Int) -> B
 
 // Where the circle reads zero. No coordinates come from this, so it isn't worth a call to the C
 // code.
-fn Trace.zero_of(self, known: Frame?) -> Zero? {
+fn Trace.zero_of(self, known: Frame?) -> Azimuth? {
   frame = try known
   match frame.aim {
-    :along(azimuth) => Zero { azimuth: azimuth - frame.circle, slack: 0.0 }
+    :along(azimuth) => Azimuth { degrees: azimuth - frame.circle, slack: 0.0 }
     :toward(backsight) => {
       sight = Shift.between(frame.station, backsight)
       length = sight.plan_distance()
       if length < shortest_sight { return none }
-      Zero {
-        azimuth: sight.east.atan2(sight.north).to_degrees() - frame.circle,
-        slack: (@blur(frame.station) / length).to_degrees(),
+      Azimuth {
+        degrees: sight.east.atan2(sight.north).to_degrees() - frame.circle,
+        slack: @rounding.slack(frame.station, length),
       }
     }
   }
 }
 
 // Where the old module's circle would read zero, if it could use this direction.
-fn Trace.zero_from(self, station: Position, direction: Direction) -> Zero? {
+fn Trace.zero_from(self, station: Position, direction: Direction) -> Azimuth? {
   aim: Aim = match direction.sighted {
     :backsight(number) => :toward(try @points.get(number)?.position)
     :azimuth(azimuth) => :along(azimuth)
@@ -112,7 +99,7 @@ fn Trace.occupied_causes(self, survey: Survey, line: Int, booked: PointNumber) -
     return @inherited(survey, station, uses_elevation: true)
   }
 
-  gap = @gap(@points[booked].position, survey.position_of(station))
+  gap = @rounding.gap(@points[booked].position, survey.position_of(station))
   gap.filter([@corrected(:station)])
 }
 
@@ -120,9 +107,9 @@ fn Trace.occupied_causes(self, survey: Survey, line: Int, booked: PointNumber) -
 // mark, the leftover can only be to blame for being higher or lower.
 fn Trace.kept_station_causes(self, survey: Survey, line: Int, kept: Position) -> List<Cause> {
   station = survey.setups[@setup].placement.station
-  own = @gap(kept, survey.position_of(station)).filter([@leftover(:station)])
+  own = @rounding.gap(kept, survey.position_of(station)).filter([@leftover(:station)])
   right = @points.get(station.number) else return own
-  changed = @gap(kept, right.position)
+  changed = @rounding.gap(kept, right.position)
   if changed.in_plan { return own }
   unchanged = Gap { in_plan: true, in_elevation: not changed.in_elevation }
   changed.filter(own) + unchanged.filter(@occupied_causes(survey, line, station.number))
@@ -195,7 +182,7 @@ fn Trace.height_causes(self, setup: Setup, shot: Shot, step: Step) -> List<Cause
   height = setup.placement.height
   target = shot.observation.target else setup.placement.target
   if (height, target) is (some(up), some(down))
-      and ((up - down) - (step.height - step.target)).abs() < @tolerance {
+      and @rounding.is_same_height(up - down, step.height - step.target) {
     return []
   }
 
@@ -211,14 +198,10 @@ fn Trace.height_causes(self, setup: Setup, shot: Shot, step: Step) -> List<Cause
   causes
 }
 
-// In degrees, the short way round.
-fn angle_between(a: F64, b: F64) -> F64 { (a - b - 360.0 * ((a - b) / 360.0).round()).abs() }
-
 // Whether that's where the old module's circle reads zero.
-fn Trace.is_same_zero(self, zero: Zero?, step: Step) -> Bool {
-  some(Zero { azimuth, slack }) = zero else return false
-  azimuth == step.zero_azimuth
-    or angle_between(azimuth, step.zero_azimuth) < @tolerance + slack + @old_slack
+fn Trace.is_same_zero(self, zero: Azimuth?, step: Step) -> Bool {
+  used = Azimuth { degrees: step.zero_azimuth, slack: @old_slack }
+  zero is some(azimuth) and @rounding.is_same_azimuth(azimuth, used)
 }
 
 // A direction that comes to the right one moves nothing, though it's still why a shot was refused.
@@ -244,7 +227,7 @@ fn Trace.store(edit self, survey: Survey, take entered: OldPoint, locate: fn() -
   Stored { number, line } = point.stored
   cause = Cause(if point.is_struck { :struck(number, line) } else { :reused(number, line) })
   if survey.has_point_before(number, line) {
-    miss = Gap.between(locate(), survey.position(number), @tolerance + @blur(point.position))
+    miss = @rounding.gap_at(point.position, locate(), survey.position(number))
     point.causes = miss.filter([cause]) + point.causes
   } else if point.is_struck {
     // There's no point to miss yet. One that comes later is no use to a setup that named this one.
@@ -254,8 +237,8 @@ fn Trace.store(edit self, survey: Survey, take entered: OldPoint, locate: fn() -
   if @points.put(number, point) is some(earlier) { @overwritten[earlier.stored] = earlier }
 }
 
-pub fn old_points(lines: [Line], survey: Survey, tolerance: F64) -> OldPoints {
-  var trace = Trace { tolerance }, setups_begun = 0
+pub fn old_points(lines: [Line], survey: Survey, rounding: Rounding) -> OldPoints {
+  var trace = Trace { rounding }, setups_begun = 0
   for index, step in OldModule.replay(lines.map(line => line.entry)) {
     line = lines[index].number
     match lines[index].entry {
