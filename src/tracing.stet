@@ -1,6 +1,6 @@
 // Follows the old module through a book, and works out why each of its points isn't the survey's.
 // Each of its globals is compared with the survey's setup as that stands after all corrections.
-import ./book { Direction, Line, SetupStart, Shot }
+import ./book { Control, Direction, Line, SetupStart, Shot }
 import ./faults { Cause, Gap, Part, Stored }
 import ./measures { Length, PointNumber, Position, Shift }
 import ./old_module { OldModule, Step }
@@ -23,45 +23,53 @@ pub data OldPoint {
 // The points that the old module has at the end of the book, and those that it had before.
 pub data OldPoints { last: Map<PointNumber, OldPoint>, overwritten: Map<Stored, OldPoint> }
 
+// What lasts for the whole book.
 type Trace {
+  survey: read Survey,
   rounding: Rounding,
   points: Map<PointNumber, OldPoint> = Map(),
   overwritten: Map<Stored, OldPoint> = Map(),
   // The line that last set each of the old module's globals.
   set_on: Map<Part, Int> = Map(),
-  // The slack in the old module's direction.
-  old_slack: F64 = 0.0,
-  // The latest setup, and why the old module's station and direction aren't that setup's.
-  setup: Size = 0,
-  station_causes: List<Cause> = [],
-  direction_causes: List<Cause> = [],
-  // Where that setup's circle really reads zero, if that's known.
-  zero: Azimuth? = none,
-  // The heights on its own line.
-  booked_height: Length? = none,
-  booked_target: Length? = none,
+  // The slack in the azimuth at which the old module's circle reads zero.
+  zero_slack: F64 = 0.0,
 }
 
-fn Trace.leftover(self, part: Part) -> Cause { Cause(:leftover(part, @setup, @set_on.get(part))) }
+// What lasts until the next setup.
+data SetupTrace {
+  index: Size,
+  // The heights on the setup's own line.
+  booked_height: Length?,
+  booked_target: Length?,
+  // Where its circle really reads zero, if that's known.
+  zero: Azimuth?,
+  // Why the old module's station and direction aren't this setup's.
+  station_causes: List<Cause>,
+  direction_causes: List<Cause>,
+}
 
-fn Trace.corrected(self, part: Part) -> Cause { Cause(:corrected(part, @setup)) }
+fn Trace.leftover(self, part: Part, setup: Size) -> Cause {
+  Cause(:leftover(part, setup, @set_on.get(part)))
+}
+
+fn corrected(part: Part, setup: Size) -> Cause { Cause(:corrected(part, setup)) }
 
 // The causes that a station or a backsight passes on. A backsight's elevation is never used.
-fn Trace.inherited(self, survey: Survey, mark: Mark, uses_elevation: Bool) -> List<Cause> {
+fn Trace.inherited(self, mark: Mark, uses_elevation: Bool) -> List<Cause> {
   point = @points.get(mark.number) else panic("the old module used this point")
-  gap = @rounding.gap(point.position, survey.position_of(mark))
+  gap = @rounding.gap(point.position, @survey.position_of(mark))
   used = Gap { ..gap, in_elevation: gap.in_elevation and uses_elevation }
   faults.passed_through(point.stored, used.filter(point.causes))
 }
 
 // A correction can tie a mark to a control point that was only entered after `line`.
-fn is_entered_after(survey: Survey, mark: Mark, line: Int) -> Bool {
-  mark.source is not none and not survey.has_point_by(mark.number, line)
+fn Trace.is_entered_after(self, mark: Mark, line: Int) -> Bool {
+  mark.source is not none and not @survey.has_point_by(mark.number, line)
 }
 
 // Whether the mark is still the point that `line` named.
-fn is_as_booked(survey: Survey, mark: Mark, booked: PointNumber, line: Int) -> Bool {
-  mark.number == booked and not is_entered_after(survey, mark, line)
+fn Trace.is_as_booked(self, mark: Mark, booked: PointNumber, line: Int) -> Bool {
+  mark.number == booked and not @is_entered_after(mark, line)
 }
 
 // Where the circle reads zero. No coordinates come from this, so it isn't worth a call to the C
@@ -92,95 +100,103 @@ fn Trace.zero_from(self, station: Position, direction: Direction) -> Azimuth? {
   @zero_of(Frame { station, aim, circle: direction.circle, height: none, target: none })
 }
 
-// Why the old module's station isn't the setup's, if `line` puts it on the `booked` point.
-fn Trace.occupied_causes(self, survey: Survey, line: Int, booked: PointNumber) -> List<Cause> {
-  station = survey.setups[@setup].placement.station
-  if is_as_booked(survey, station, booked, line) {
-    return @inherited(survey, station, uses_elevation: true)
-  }
+// Whether that's where the old module's circle reads zero.
+fn Trace.is_same_zero(self, zero: Azimuth?, step: Step) -> Bool {
+  used = Azimuth { degrees: step.zero_azimuth, slack: @zero_slack }
+  zero is some(azimuth) and @rounding.is_same_azimuth(azimuth, used)
+}
 
-  gap = @rounding.gap(@points[booked].position, survey.position_of(station))
-  gap.filter([@corrected(:station)])
+// Why the old module's station isn't the setup's, if `line` puts it on the `booked` point.
+fn Trace.occupied_causes(self, setup: Size, line: Int, booked: PointNumber) -> List<Cause> {
+  station = @survey.setups[setup].placement.station
+  if @is_as_booked(station, booked, line) { return @inherited(station, uses_elevation: true) }
+
+  gap = @rounding.gap(@points[booked].position, @survey.position_of(station))
+  gap.filter([corrected(:station, setup)])
 }
 
 // The same, if it `kept` its last station. Where the right booking would have put it on that very
 // mark, the leftover can only be to blame for being higher or lower.
-fn Trace.kept_station_causes(self, survey: Survey, line: Int, kept: Position) -> List<Cause> {
-  station = survey.setups[@setup].placement.station
-  own = @rounding.gap(kept, survey.position_of(station)).filter([@leftover(:station)])
+fn Trace.kept_station_causes(self, setup: Size, line: Int, kept: Position) -> List<Cause> {
+  station = @survey.setups[setup].placement.station
+  own = @rounding.gap(kept, @survey.position_of(station)).filter([@leftover(:station, setup)])
   right = @points.get(station.number) else return own
   changed = @rounding.gap(kept, right.position)
   if changed.in_plan { return own }
   unchanged = Gap { in_plan: true, in_elevation: not changed.in_elevation }
-  changed.filter(own) + unchanged.filter(@occupied_causes(survey, line, station.number))
+  changed.filter(own) + unchanged.filter(@occupied_causes(setup, line, station.number))
 }
 
 // Why the old module's direction isn't the setup's, if `line` gives it the `booked` one.
-fn Trace.sighted_causes(self, survey: Survey, line: Int, booked: Direction) -> List<Cause> {
-  placement = survey.setups[@setup].placement
-  own: List<Cause> = if placement.direction() == booked { [] } else { [@corrected(:direction)] }
+fn Trace.sighted_causes(self, setup: Size, line: Int, booked: Direction) -> List<Cause> {
+  placement = @survey.setups[setup].placement
+  own: List<Cause> = if placement.direction() == booked {
+    []
+  } else {
+    [corrected(:direction, setup)]
+  }
+
   (some(mark), :backsight(number)) = (placement.backsight(), booked.sighted) else return own
-  if not is_as_booked(survey, mark, number, line) { return [@corrected(:direction)] }
-  own + @inherited(survey, mark, uses_elevation: false)
+  if not @is_as_booked(mark, number, line) { return [corrected(:direction, setup)] }
+  own + @inherited(mark, uses_elevation: false)
 }
 
 // The same, if it kept its last direction. That isn't to blame if the right booking gives it too.
 // If the right booking gives none, whatever moved the backsight onto the station shares the blame.
-fn Trace.kept_direction_causes(self, survey: Survey, line: Int, step: Step) -> List<Cause> {
-  own: List<Cause> = [@leftover(:direction)]
-  placement = survey.setups[@setup].placement
+fn Trace.kept_direction_causes(self, setup: Size, line: Int, step: Step) -> List<Cause> {
+  own: List<Cause> = [@leftover(:direction, setup)]
+  placement = @survey.setups[setup].placement
   right = placement.direction() else return own
   zero = @zero_from(step.station, right)
-  if @is_same_zero(zero, step) { return @sighted_causes(survey, line, right) }
+  if @is_same_zero(zero, step) { return @sighted_causes(setup, line, right) }
   (none, some(mark)) = (zero, placement.backsight()) else return own
-  if not @points.has(mark.number) or is_entered_after(survey, mark, line) { return own }
-  own + @inherited(survey, mark, uses_elevation: false)
+  if not @points.has(mark.number) or @is_entered_after(mark, line) { return own }
+  own + @inherited(mark, uses_elevation: false)
 }
 
-fn Trace.begin_setup(edit self, survey: Survey, line: Int, start: SetupStart, step: Step) {
-  Setup { placement, shots, .. } = survey.setups[@setup]
-  @station_causes = if step.was_ignored {
-    @kept_station_causes(survey, line, step.station)
+fn Trace.begin_setup(self, index: Size, line: Int, start: SetupStart, step: Step) -> SetupTrace {
+  Setup { placement, shots, .. } = @survey.setups[index]
+  station_causes = if step.was_ignored {
+    @kept_station_causes(index, line, step.station)
   } else {
-    @occupied_causes(survey, line, start.station)
+    @occupied_causes(index, line, start.station)
   }
 
   // These hold until the setup's direction line, if it has one.
-  awaits_backsight = placement.backsight() is some(mark) and is_entered_after(survey, mark, line)
-  @direction_causes = if awaits_backsight {
-    [@leftover(:direction)]
+  awaits_backsight = placement.backsight() is some(mark) and @is_entered_after(mark, line)
+  direction_causes: List<Cause> = if awaits_backsight {
+    [@leftover(:direction, index)]
   } else {
-    @kept_direction_causes(survey, line, step)
+    @kept_direction_causes(index, line, step)
   }
 
-  @zero = @zero_of(shots.frame)
-  @booked_height = start.height
-  @booked_target = start.target
-  if not step.was_ignored { @set_on[:station] = line }
-  if start.height is not none { @set_on[:height] = line }
-  if start.target is not none { @set_on[:target] = line }
-}
-
-fn Trace.orient(edit self, survey: Survey, line: Int, booked: Direction, step: Step) {
-  if step.was_ignored {
-    @direction_causes = @kept_direction_causes(survey, line, step)
-  } else {
-    @direction_causes = @sighted_causes(survey, line, booked)
-    @set_on[:direction] = line
-
-    // The C code may accept a sight of just the shortest length that rounds the other way here.
-    @old_slack = @zero_from(step.station, booked)?.slack else 0.0
+  SetupTrace {
+    index,
+    booked_height: start.height,
+    booked_target: start.target,
+    zero: @zero_of(shots.frame),
+    station_causes,
+    direction_causes,
   }
 }
 
-fn Trace.wrong_height(self, part: Part, is_first_booked: Bool) -> Cause {
-  if is_first_booked { @corrected(part) } else { @leftover(part) }
+fn Trace.orient(self, edit setup: SetupTrace, line: Int, booked: Direction, step: Step) {
+  setup.direction_causes = if step.was_ignored {
+    @kept_direction_causes(setup.index, line, step)
+  } else {
+    @sighted_causes(setup.index, line, booked)
+  }
+}
+
+fn Trace.wrong_height(self, part: Part, setup: Size, is_first_booked: Bool) -> Cause {
+  if is_first_booked { corrected(part, setup) } else { @leftover(part, setup) }
 }
 
 // An elevation takes only the difference of the two heights, so they can be wrong and move nothing.
-fn Trace.height_causes(self, setup: Setup, shot: Shot, step: Step) -> List<Cause> {
-  height = setup.placement.height
-  target = shot.observation.target else setup.placement.target
+fn Trace.height_causes(self, setup: SetupTrace, shot: Shot, step: Step) -> List<Cause> {
+  placement = @survey.setups[setup.index].placement
+  height = placement.height
+  target = shot.observation.target else placement.target
   if (height, target) is (some(up), some(down))
       and @rounding.is_same_height(up - down, step.height - step.target) {
     return []
@@ -188,33 +204,26 @@ fn Trace.height_causes(self, setup: Setup, shot: Shot, step: Step) -> List<Cause
 
   var causes = List<Cause>()
   if height != step.height {
-    causes.push(@wrong_height(:height, step.height == @booked_height))
+    causes.push(@wrong_height(:height, setup.index, step.height == setup.booked_height))
   }
 
   if target != step.target {
-    causes.push(@wrong_height(:target, step.target == @booked_target))
+    causes.push(@wrong_height(:target, setup.index, step.target == setup.booked_target))
   }
 
   causes
 }
 
-// Whether that's where the old module's circle reads zero.
-fn Trace.is_same_zero(self, zero: Azimuth?, step: Step) -> Bool {
-  used = Azimuth { degrees: step.zero_azimuth, slack: @old_slack }
-  zero is some(azimuth) and @rounding.is_same_azimuth(azimuth, used)
-}
-
 // A direction that comes to the right one moves nothing, though it's still why a shot was refused.
-fn Trace.turn_causes(self, survey: Survey, line: Line, shot: Shot, step: Step) -> List<Cause> {
-  is_refused = not survey.has_point_by(shot.number, line.number) and line.entry is not :struck(_)
-  if is_refused { return [@leftover(:direction)] }
-  if @is_same_zero(@zero, step) { [] } else { @direction_causes }
+fn Trace.turn_causes(self, setup: SetupTrace, line: Line, shot: Shot, step: Step) -> List<Cause> {
+  is_refused = not @survey.has_point_by(shot.number, line.number) and line.entry is not :struck(_)
+  if is_refused { return [@leftover(:direction, setup.index)] }
+  if @is_same_zero(setup.zero, step) { [] } else { setup.direction_causes }
 }
 
-fn Trace.shot_causes(self, survey: Survey, line: Line, shot: Shot, step: Step) -> List<Cause> {
-  causes = @station_causes
-    + @turn_causes(survey, line, shot, step)
-    + @height_causes(survey.setups[@setup], shot, step)
+fn Trace.shot_causes(self, setup: SetupTrace, line: Line, shot: Shot, step: Step) -> List<Cause> {
+  causes =
+    setup.station_causes + @turn_causes(setup, line, shot, step) + @height_causes(setup, shot, step)
 
   faults.without_repeats(faults.own_first(causes))
 }
@@ -222,12 +231,12 @@ fn Trace.shot_causes(self, survey: Survey, line: Line, shot: Shot, step: Step) -
 // `locate` gives where the survey would have put this line's point. A reused number or a struck
 // shot accounts only for how that misses the established point, and the line's own causes account
 // for the rest.
-fn Trace.store(edit self, survey: Survey, take entered: OldPoint, locate: fn() -> Position?) {
+fn Trace.store(edit self, take entered: OldPoint, locate: fn() -> Position?) {
   var point = entered
   Stored { number, line } = point.stored
   cause = Cause(if point.is_struck { :struck(number, line) } else { :reused(number, line) })
-  if survey.has_point_before(number, line) {
-    miss = @rounding.gap_at(point.position, locate(), survey.position(number))
+  if @survey.has_point_before(number, line) {
+    miss = @rounding.gap_at(point.position, locate(), @survey.position(number))
     point.causes = miss.filter([cause]) + point.causes
   } else if point.is_struck {
     // There's no point to miss yet. One that comes later is no use to a setup that named this one.
@@ -237,37 +246,65 @@ fn Trace.store(edit self, survey: Survey, take entered: OldPoint, locate: fn() -
   if @points.put(number, point) is some(earlier) { @overwritten[earlier.stored] = earlier }
 }
 
-pub fn old_points(lines: [Line], survey: Survey, rounding: Rounding) -> OldPoints {
-  var trace = Trace { rounding }, setups_begun = 0
-  for index, step in OldModule.replay(lines.map(line => line.entry)) {
-    line = lines[index].number
-    match lines[index].entry {
-      :control(control) => {
-        point = OldPoint {
-          stored: Stored { number: control.number, line },
-          position: control.position,
-          description: control.description,
-          is_struck: false,
-          causes: [],
-        }
+fn Trace.store_control(edit self, line: Int, control: Control) {
+  Control { number, position, description } = control
+  stored = Stored { number, line }
+  @store(OldPoint { stored, position, description, is_struck: false, causes: [] }, () => position)
+}
 
-        trace.store(survey, point, () => control.position)
-      }
+fn Trace.store_shot(edit self, setup: SetupTrace, line: Line, shot: Shot, step: Step) {
+  point = OldPoint {
+    stored: Stored { number: shot.number, line: line.number },
+    position: step.stored else panic("the old module stores every shot"),
+    description: shot.description,
+    is_struck: line.entry is :struck(_),
+    causes: @shot_causes(setup, line, shot, step),
+  }
+
+  shots = @survey.setups[setup.index].shots
+  @store(point, () => shots.locate(shot.observation))
+}
+
+// Records which of the old module's globals this line set.
+fn Trace.follow_globals(edit self, line: Line, step: Step) {
+  match line.entry {
+    :setup(start) => {
+      if not step.was_ignored { @set_on[:station] = line.number }
+      if start.height is not none { @set_on[:height] = line.number }
+      if start.target is not none { @set_on[:target] = line.number }
+    }
+    :direction(booked) => if not step.was_ignored {
+      @set_on[:direction] = line.number
+
+      // The C code may accept a sight of just the shortest length that rounds the other way here.
+      @zero_slack = @zero_from(step.station, booked)?.slack else 0.0
+    }
+    :shot(shot) | :struck(shot) => {
+      if shot.observation.target is not none { @set_on[:target] = line.number }
+    }
+    :control(_) | :check(_) | :correction(_) => {}
+  }
+}
+
+// The survey has to be the one that these lines give.
+pub fn old_points(lines: [Line], survey: Survey, rounding: Rounding) -> OldPoints {
+  var trace = Trace { survey, rounding }, latest: SetupTrace? = none
+  for at, step in OldModule.replay(lines.map(line => line.entry)) {
+    line = lines[at]
+    trace.follow_globals(line, step)
+    match line.entry {
+      :control(control) => trace.store_control(line.number, control)
       :setup(start) => {
-        trace.setup = setups_begun
-        setups_begun += 1
-        trace.begin_setup(survey, line, start, step)
+        index = latest.map(setup => setup.index + 1) else 0
+        latest = trace.begin_setup(index, line.number, start, step)
       }
-      :direction(booked) => trace.orient(survey, line, booked, step)
+      :direction(booked) => {
+        edit setup = latest else panic("a direction comes after a setup")
+        trace.orient(edit setup, line.number, booked, step)
+      }
       :shot(shot) | :struck(shot) => {
-        if shot.observation.target is not none { trace.set_on[:target] = line }
-        position = step.stored else panic("the old module stores every shot")
-        causes = trace.shot_causes(survey, lines[index], shot, step)
-        is_struck = lines[index].entry is :struck(_)
-        stored = Stored { number: shot.number, line }
-        point = OldPoint { stored, position, description: shot.description, is_struck, causes }
-        shots = survey.setups[trace.setup].shots
-        trace.store(survey, point, () => shots.locate(shot.observation))
+        setup = latest else panic("a shot comes after a setup")
+        trace.store_shot(setup, line, shot, step)
       }
       :check(_) | :correction(_) => {}
     }
