@@ -5,7 +5,7 @@ import ./faults { Cause, Gap, Part, Stored }
 import ./measures { Length, PointNumber, Position, Shift }
 import ./old_module { OldModule, Step }
 import ./rounding { Azimuth, Rounding }
-import ./survey { Mark, Setup, Survey }
+import ./survey { Mark, Survey }
 import ./trigonometry { Aim, Frame }
 
 // As in legacy/cogo.c, a shorter backsight gives no direction.
@@ -143,46 +143,53 @@ fn Trace.sighted_causes(self, setup: Size, line: Int, booked: Direction) -> List
 
 // The same, if it kept its last direction. That isn't to blame if the right booking gives it too.
 // If the right booking gives none, whatever moved the backsight onto the station shares the blame.
-fn Trace.kept_direction_causes(self, setup: Size, line: Int, step: Step) -> List<Cause> {
+// `was_booked` is whether the setup has had a direction line, which the old module couldn't use.
+fn Trace.kept_direction_causes(
+  self,
+  setup: Size,
+  line: Int,
+  step: Step,
+  was_booked: Bool,
+) -> List<Cause> {
   own: List<Cause> = [@leftover(:direction, setup)]
   placement = @survey.setups[setup].placement
   right = placement.direction() else return own
   zero = @zero_from(step.station, right)
-  if @is_same_zero(zero, step) { return @sighted_causes(setup, line, right) }
+  changed_nothing = @is_same_zero(zero, step)
+
+  // A backsight that's only entered later has no causes to pass on, which leaves the correction
+  // that named it. But that cause says "the one first booked", so it needs a direction line.
+  if placement.backsight() is some(late) and @is_entered_after(late, line) {
+    return if changed_nothing and was_booked { [corrected(:direction, setup)] } else { own }
+  }
+
+  if changed_nothing { return @sighted_causes(setup, line, right) }
   (none, some(mark)) = (zero, placement.backsight()) else return own
-  if not @points.has(mark.number) or @is_entered_after(mark, line) { return own }
+  if not @points.has(mark.number) { return own }
   own + @inherited(mark, uses_elevation: false)
 }
 
 fn Trace.begin_setup(self, index: Size, line: Int, start: SetupStart, step: Step) -> SetupTrace {
-  Setup { placement, shots, .. } = @survey.setups[index]
   station_causes = if step.was_ignored {
     @kept_station_causes(index, line, step.station)
   } else {
     @occupied_causes(index, line, start.station)
   }
 
-  // These hold until the setup's direction line, if it has one.
-  awaits_backsight = placement.backsight() is some(mark) and @is_entered_after(mark, line)
-  direction_causes: List<Cause> = if awaits_backsight {
-    [@leftover(:direction, index)]
-  } else {
-    @kept_direction_causes(index, line, step)
-  }
-
   SetupTrace {
     index,
     booked_height: start.height,
     booked_target: start.target,
-    zero: @zero_of(shots.frame),
+    zero: @zero_of(@survey.setups[index].shots.frame),
     station_causes,
-    direction_causes,
+    // These hold until the setup's direction line, if it has one.
+    direction_causes: @kept_direction_causes(index, line, step, was_booked: false),
   }
 }
 
 fn Trace.orient(self, edit setup: SetupTrace, line: Int, booked: Direction, step: Step) {
   setup.direction_causes = if step.was_ignored {
-    @kept_direction_causes(setup.index, line, step)
+    @kept_direction_causes(setup.index, line, step, was_booked: true)
   } else {
     @sighted_causes(setup.index, line, booked)
   }
