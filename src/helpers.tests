@@ -1,8 +1,8 @@
 // Openings for books, and the steps that take a book through the program.
 import ./book
-import ./measures { PointNumber, Position, format_length }
+import ./comparison { Comparison }
 import ./faults { Cause }
-import ./moves { Comparison }
+import ./measures { PointNumber, Position, format_length }
 import ./replay { Replay }
 import ./report
 import ./survey { Survey }
@@ -40,7 +40,7 @@ pub data Compared { survey: Survey, comparison: Comparison }
 pub fn Compared.of(text: Str) -> Compared {
   lines = book.parse(text)
   survey = Replay.of(lines).survey
-  Compared { comparison: moves.compare(lines, survey), survey }
+  Compared { comparison: comparison.compare(lines, survey), survey }
 }
 
 // As the report words them.

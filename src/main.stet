@@ -6,8 +6,8 @@ import printf
 import system
 import ./book { Line, Mistake }
 import ./checks
+import ./comparison
 import ./coordinates
-import ./moves
 import ./notices { Notice }
 import ./replay { Replay }
 import ./report
@@ -59,9 +59,9 @@ fn compare(lines: [Line]) -> Bool {
 
   replay = Replay.of(lines)
   noticed = notices.list(replay)
-  comparison = moves.compare(lines, replay.survey)
-  print(report.format(replay.survey, comparison, noticed))
-  not comparison.moves.is_empty() or noticed.any(notice => notice.is_problem)
+  compared = comparison.compare(lines, replay.survey)
+  print(report.format(replay.survey, compared, noticed))
+  not compared.moves.is_empty() or noticed.any(notice => notice.is_problem)
 }
 
 fn points(lines: [Line]) -> Bool {

@@ -1,8 +1,9 @@
 // Words the comparison for a surveyor.
 import printf
+import ./comparison { Comparison }
 import ./faults { Cause, Stored }
 import ./measures { Position, Shift, format_length, signed }
-import ./moves { Comparison, Move }
+import ./moves { Move }
 import ./notices { Notice }
 import ./survey { Survey }
 
