@@ -1,31 +1,52 @@
 # Where the Instrument Stood
 
-`stood` takes over setup tracking from an older C survey module, which silently remembers the last station, direction and heights. It keeps that module's trigonometry, but ties each observation to its own setup and carries corrections through later setups. It replays a field book through both, and lists the points that move, with the distance and the cause.
+`stood` turns a surveyor's field book of angles and distances into coordinates. It takes over from an older C module, which silently remembers the last station, direction and heights, and so can compute a boundary point from values that were left over from earlier work.
 
-    stet release -o out/stood                 # needs a C compiler; ship the whole of out/
-    out/stood compare examples/lot-14.book    # the points that move
-    out/stood points examples/lot-14.book     # the coordinates, as CSV
+`stood` keeps that module's trigonometry, but ties each observation to its own setup and carries corrections through later setups. Its main job is to replay a book through both, and list the points that move, with the distance and the cause.
 
-Here is part of [that report](examples/lot-14.report). A move is from the old position to the new.
+## A first book
 
-    point 102 "NW corner" moves 0.800 (north +0.000, east +0.000, up +0.800)
-      leftover target height: setup A used the one from line 8
+Build the program with this command, which needs Stet and a C compiler. To use it on another machine, copy the whole of out/.
 
-A cause that's "carried through" a point is only the nearest fault of its kind, and may not be the largest. Look that point up in the report, and keep following "carried through" back, to find earlier faults of the same kind. If the old module overwrote the point after a setup used it, the cause names the line that had stored it, and that line has an entry with the causes that the point had then:
+    stet release -o out/stood
 
-    point 20 moves 0.810 (north +0.000, east +0.000, up +0.810)
-      leftover target height: setup B used the one from line 9, carried through point 11 of line 10
-    overwritten: point 11 of line 10
-      leftover target height: setup B used the one from line 9
-      leftover target height: setup A used the one from line 5, carried through point 10
+This book is [examples/hedge.book](examples/hedge.book). The crew sets up on monument 1, sights monument 2, and shoots a fence post and a nail. Then they stand on the nail and shoot a corner.
 
-These entries follow the listed points, in the order of their lines, and aren't counted. There's one for each line that a cause names in this way, and no others.
+    control 1 1000 1000 100 "monument"
+    control 2 1100 1000 100 "monument"
+    setup A on 1 height 1.5 target 1.5
+    backsight 2 0-00-00
+    shot 10 45-00-00 90-00-00 20 target 2.3 "fence post"  # rod raised over a hedge
+    shot 11 90-00-00 90-00-00 50 "nail"
+    setup B on 11 height 1.5 target 1.5
+    backsight 1 0-00-00
+    shot 20 90-00-00 90-00-00 30 "corner"
 
-A difference that's only rounding isn't a cause. The limit is 0.00000001 of a unit or a degree, plus another 0.00000001 of a unit for each million in the northing or the easting, whichever is larger. So it's 0.0000001 at northing 9000000. A direction is allowed the angle that this extra length makes at its backsight. A listed point always has a cause: if a very short backsight magnifies a smaller difference into a move that has no other, every difference counts for that point.
+The `compare` command lists the points that the old module put somewhere else:
 
-Both commands also report each refusal, correction, check, struck shot, held, doubtful or suspect setup and missing height, which `points` does on standard error. The exit code is 0 if all is well, 1 if anything is refused, held or doubtful, a check fails or `compare` lists a point, 2 if the book or the command line can't be read, and 3 if the report, the CSV or a notice couldn't be written. A closed pipe gives 141, as usual. The notice of a missing height doesn't change the code, since some jobs need no elevations, and nor does that of a struck shot.
+    $ out/stood compare examples/hedge.book
+    point 11 "nail" moves 0.800 (north +0.000, east +0.000, up +0.800)
+      leftover target height: setup A used the one from line 5
+    point 20 "corner" moves 0.800 (north +0.000, east +0.000, up +0.800)
+      leftover target height: setup A used the one from line 5, carried through point 11
+
+    Points that differ from the old module's: 2 of 5
+
+The rod was raised to 2.3 for the fence post alone, but the old module kept that height. So it put the nail 0.800 too low, and the corner with it.
+
+The `points` command prints the right coordinates as CSV:
+
+    $ out/stood points examples/hedge.book
+    point,north,east,elevation,description
+    1,1000.000,1000.000,100.000,monument
+    2,1100.000,1000.000,100.000,monument
+    10,1014.142,1014.142,99.200,fence post
+    11,1000.000,1050.000,100.000,nail
+    20,1030.000,1050.000,100.000,corner
 
 ## The field book
+
+A book is a UTF-8 text file with these kinds of line. What's in brackets may be left out.
 
     control POINT NORTH EAST ELEVATION ["description"]
     setup NAME on POINT [height H] [target H]
@@ -40,6 +61,8 @@ Both commands also report each refusal, correction, check, struck shot, held, do
 Points are whole numbers, lengths are in any one unit, and angles are written `71-12-40.5`. `CIRCLE` is the clockwise horizontal reading, and azimuths are from north. `#` begins a comment.
 
 Each setup has one `backsight` or `azimuth` line, which gives its reference direction. That line, the shots and the checks belong to the latest setup. `height` is the instrument's, and a shot's own `target` is for that shot alone. `correct` changes any setup that has begun, for all of its shots and checks.
+
+The two programs treat these lines differently:
 
 | In the book | The old module | `stood` |
 |-|-|-|
@@ -91,12 +114,50 @@ The book can't say which mark the crew meant, so these points may be far from wh
 - If they meant the first mark, confirm it with `correct`: `correct B on 10` for a station, or `correct B backsight POINT CIRCLE` for a backsight. A notice names only one, so the other may come up next. The reusing line is still refused, unless it's struck.
 - If they meant the new mark, give it its own number in the book, both on the line that reused the number and wherever a setup means it.
 
-Start with the setup whose point "was reused". That also settles those like C, which only rest on its points. Confirming their own stations doesn't, and nor does correcting a height.
+Start with the setup whose point "was reused". That also settles those like C, which only rest on its points. Confirming their own stations doesn't, and nor does correcting a height or booking a check that passes.
+
+## Reading the report
+
+`compare` lists a point if it moves by 0.0005 or more, or now has no position or no elevation. A move is from the old module's position to the new one, and its causes are indented below it. For a longer example, see [a day on which everything went wrong](examples/lot-14.book) and [its report](examples/lot-14.report).
+
+### Notices and exit codes
+
+Both commands give a notice for each refusal, correction, check and struck shot, and for each setup that's held, doubtful, suspect or missing a height. `compare` prints these at the top of its report, and `points` prints them on standard error.
+
+| Exit code | Meaning |
+|-|-|
+| 0 | All is well. |
+| 1 | Something is refused, held or doubtful, a check fails, or `compare` lists a point. |
+| 2 | The book or the command line can't be read. |
+| 3 | The report, the CSV or a notice couldn't be written. |
+| 141 | The output went to a pipe that was closed. |
+
+The notice of a missing height doesn't change the code, since some jobs need no elevations, and nor does that of a struck shot.
+
+### Following a cause back
+
+A cause that's "carried through" a point is only the nearest fault of its kind, and may not be the largest. Look that point up in the report, and keep following "carried through" back, to find earlier faults of the same kind.
+
+If the old module overwrote the point after a setup used it, the cause names the line that had stored it, and that line has an entry with the causes that the point had then:
+
+    point 20 moves 0.810 (north +0.000, east +0.000, up +0.810)
+      leftover target height: setup B used the one from line 9, carried through point 11 of line 10
+    overwritten: point 11 of line 10
+      leftover target height: setup B used the one from line 9
+      leftover target height: setup A used the one from line 5, carried through point 10
+
+These entries follow the listed points, in the order of their lines, and aren't counted. There's one for each line that a cause names in this way, and no others.
+
+### Rounding
+
+A difference that's only rounding isn't a cause. The limit is 0.00000001 of a unit or a degree, plus another 0.00000001 of a unit for each million in the northing or the easting, whichever is larger. So it's 0.0000001 at northing 9000000. A direction is allowed the angle that this extra length makes at its backsight.
+
+A listed point always has a cause. If a very short backsight magnifies a smaller difference into a move that has no other, every difference counts for that point.
 
 ## Limits
 
 - A book that's cut short within its last number is accepted. If a distance of `50` is cut to `5`, the shot is placed at 5, and nothing warns you.
-- A check from a setup with no height is judged on the plan alone. Its notice says `no elevation`, but it gives the setup no `missing` notice.
+- A check from a setup with no height is judged on the plan alone. Its own notice says `no elevation`, but a check never causes a `missing` notice.
 - A description can't hold an inch mark. `"5/8" #5 rebar"` is read as `5/8` and a comment, and `"1/2" rebar"` stops the run.
 - A byte that isn't UTF-8 stops the run with no line number, even if it's in a comment.
 - A correction that names a reused number means the first mark, and raises no doubt, even if it only mends a typing slip.
@@ -105,7 +166,7 @@ Start with the setup whose point "was reused". That also settles those like C, w
 
 ## What's proved
 
-The proofs start from a book's lines once they've been read, and don't rule out a crash. The rules below share three gaps, which are only tested:
+Stet's compiler proves the rules below for every book. The proofs start from a book's lines once they've been read, and don't rule out a crash. They share three gaps, which are only tested:
 
 - **The arithmetic.** It's proved that the C code is given the right values, but not that it uses them correctly. Nor is working out the distance between two positions proved.
 - **The notices.** "Gets a notice" means that there's at least one for that line of the book. It isn't proved what a notice says, which points it names, that none is repeated, or that a setup with several troubles gets one for each.
@@ -129,7 +190,7 @@ Corrections:
 
 Checks:
 
-- A check changes no point or setup. It's refused exactly when its setup has no reference direction or its point isn't known. Any other check is judged after all corrections, and gets a notice.
+- A check changes no point or setup. It's refused exactly when its setup has no reference direction or its point isn't known at that line. Any other check is judged after all corrections, and gets a notice.
 - A check is held exactly when either end has no position. Otherwise it passes exactly when its miss is within its tolerance, with both rounded to thousandths. If either end has no elevation, only the plan is judged. Choosing its `tolerance` line and adding up its route's length are only tested.
 
 Warnings, for which the point's setup gets a notice:
@@ -146,17 +207,34 @@ The comparison and the exit code:
 
 ## What's only tested
 
-Besides those gaps: reading the book, all of the C code, following the old module, the causes, the entries of overwritten points, the order of the notices, and the other rules for the exit code. Those include giving 1 for a held setup or a listed point, and 0 when all is well, even with a notice of a struck shot or a missing height.
+Besides those three gaps, nothing is proved about reading the book, the C code, following the old module, the causes, the entries of overwritten points or the order of the notices. Nor are the other rules for the exit code proved, such as giving 1 for a held setup or a listed point, and 0 when all is well. These are tested on books with known answers, and in the following ways:
 
-- Generated books are compared with a model that has its own trigonometry (src/model/), for coordinates, the CSV, refusals, recomputed points, which lines get a notice, which points are listed and their distances. Each point's causes, and the notices of struck shots, checks that aren't refused, doubtful and suspect setups and missing heights, have to be the model's, word for word, with none added or missing. With their checks and tolerances taken out, those books have to give the same coordinates, moves, causes and other notices.
-- Those books are also tried with some or all of their shots struck. The coordinates then have to be those of the book with those lines deleted, and the old module's positions those of the book with nothing struck. Each struck shot has to add one notice, and change no other apart from the doubts that any reuse raises.
-- That model follows the rules for causes in NOTES.md. So src/causes/planted_mistakes.tests also plants one mistake of each kind in a sound traverse, and expects it to be the only cause of every move, among decoys that move nothing and beside an unrelated job. With no mistake, the coordinates have to be the old module's exactly.
-- src/causes/ reads the printed report. Every "carried through" has to lead to an entry with that fault, even after points are shot again. A book has to keep its causes when it's moved to large coordinates, or given a leftover that changes nothing. A line that overwrites any point of a traverse has to be a cause of every move.
-- src/notices.tests books a day's work twice, once with no number reused, and expects each point that comes out elsewhere to be named in a notice, whether or not the reuses are struck.
-- src/suspects.tests books one leg of a traverse too long. If the closing check fails, it expects each point that comes out elsewhere to be named in a notice. src/routes.tests compares routes with those found leg by leg.
+- Generated books are compared with a slow model that has its own trigonometry. The two have to agree on the coordinates, the CSV, the refusals, the recomputed points, which lines get a notice, and the listed points and their distances. Each point's causes have to be the model's word for word, and so do the notices of struck shots, checks that aren't refused, doubtful and suspect setups and missing heights.
+- With their checks and tolerances taken out, those books have to give the same coordinates, moves, causes and other notices.
+- With some or all of their shots struck, they have to give the coordinates of the book with those lines deleted, and the old module's positions of the book with nothing struck. Each struck shot has to add one notice, and change no other apart from the doubts that any reuse raises.
+- The model follows the same rules for causes as the program. So one mistake of each kind is also planted in a sound traverse, and has to be the only cause of every move, among decoys that move nothing and beside an unrelated job. A line that overwrites any point of a traverse has to be a cause of every move. With no mistake, the coordinates have to be the old module's exactly.
+- In a generated book's report, every "carried through" has to lead to an entry with that fault, even after points are shot again. The book has to keep its causes when it's moved to large coordinates, or given a leftover that changes nothing.
+- A day's work is booked correctly, and then again with numbers reused, struck or not. Each point that comes out elsewhere has to be named in a notice. The same goes for a leg that's booked too long, if it fails the closing check.
+- Routes are compared with those that are found leg by leg.
 
 The C code's answers are checked on every call for their count, and their positions for finite numbers.
 
-## Where things are
+## Working on the program
 
-legacy/ has the old module, which runs in a sandbox. src/old_module.c replays a book through it, and src/trigonometry.c borrows its arithmetic. src/survey.stet has the rules, src/replay.stet applies them to a book, src/checks.stet judges the checks along src/routes.stet's routes, src/doubts.stet, src/suspects.stet and src/warnings.stet find the setups to warn of, and src/tracing.stet finds the causes.
+Before a change lands, run `stet prove --thorough` and then `stet test --thorough --scripts`.
+
+- legacy/ has the old module, which runs in a sandbox. src/old_module.c replays a book through it, and src/trigonometry.c borrows its arithmetic.
+- src/book.stet reads a book, src/survey.stet has the rules for points and setups, and src/replay.stet applies them line by line.
+- src/checks.stet judges the checks along src/routes.stet's routes. src/doubts.stet, src/suspects.stet and src/warnings.stet find the setups to warn of.
+- src/comparison.stet compares the survey with the old module. For that, src/tracing.stet finds the causes, src/rounding.stet says which differences count, src/moves.stet lists the moves, and src/overwritten.stet follows their causes back.
+- src/notices.stet, src/report.stet and src/coordinates.stet word the output.
+
+A module's own tests are beside it, and src/helpers.tests has what they share. The other tests belong in these places:
+
+| Where | What it tests |
+|-|-|
+| src/end_to_end/ | A command's whole output, with a file for each topic |
+| src/causes/ | The causes, by worked examples, planted mistakes, equivalent books and overwritten points |
+| src/model/ | Agreement with the slow model, on generated books |
+| src/paired_books.tests | A book against a copy with its checks or struck shots changed |
+| test/ | The built program, on books of up to 100,000 setups |

@@ -3,6 +3,8 @@
 import server/scenarios { CommandResult, run_command, write_file }
 import ./helpers { first_setup }
 
+const readme: [u8] = embed "../README.md"
+const first_book: [u8] = embed "../examples/hedge.book"
 const example: [u8] = embed "../examples/lot-14.book"
 const example_report: [u8] = embed "../examples/lot-14.report"
 
@@ -70,6 +72,23 @@ test "a book can't write control characters to the terminal" with scenarios {
 }
 
 test "the example's report" with scenarios { expect_report(example, example_report.utf8_lossy()) }
+
+// As README.md shows a file or a command's output: indented, and between blank lines.
+fn code_block(text: Str) -> Text {
+  "\n"
+    + text.lines().map(line => if line.is_empty() { "\n" } else { "\n    {line}" }).join("")
+    + "\n\n"
+}
+
+test "README.md's first book runs as it's shown" with scenarios {
+  expect readme.contains(code_block(first_book.utf8_lossy()))
+  command = each("compare", "points")
+  with_book(first_book, () => {
+    ran = run_command("{command} book")
+    session = "$ out/stood {command} examples/hedge.book\n{ran.stderr}{ran.stdout}"
+    expect readme.contains(code_block(session))
+  })
+}
 
 // Changes one byte of the example, or cuts it off there.
 test "a damaged book gives a report or one message" (position: u16, new_byte: u8?) with scenarios {
